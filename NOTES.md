@@ -1,0 +1,22 @@
+# Notes
+
+## Open questions
+- **Is a fold that's read from its other end the same fold?** SPEC.md only merges rotated and
+  mirrored folds, so it's a different one here. Bead 1 is always bead 1, as in a real protein. A
+  sequence that reads the same both ways can therefore tie with its own fold run backwards, and
+  then it isn't stable.
+- **Is a chain of one or two beads stable?** It has just one fold, and so exactly one best fold,
+  though with no contacts. It's called stable.
+- **What's the shape of a sequence with several best folds?** It has none. So a mutation keeps a
+  shape only if the mutant is stable in that same fold, and a tie that includes the old fold doesn't
+  count. A path never passes through such a sequence.
+
+## Rules that must always hold
+1. No two beads of a fold are on the same point, and each bead is one grid step from the last.
+2. Every fold is listed, and only once, however it's rotated or mirrored.
+3. A fold's score is its number of contacts between sticky beads that aren't consecutive, and no
+   fold scores more than one that's called best.
+4. My sequence is called stable only when it has exactly one best fold.
+5. Every single-bead change is tried, and I'm told that it keeps the shape only if it does.
+6. Each step in a mutation path changes exactly one bead, and leaves the shape unchanged.
+7. A drawing shows the fold that it names: every bead, bond and contact, and nothing else.
