@@ -1,0 +1,50 @@
+// A slow, plain model of SPEC.md, which calls none of the program's code. A fold is its name, such
+// as "RUL".
+
+pub fn points_of(name: Str) -> List<(Int, Int)> {
+  var x = 0, y = 0
+  var points: List<(Int, Int)> = [(0, 0)]
+  for letter in name.bytes {
+    match letter {
+      'R' => x += 1
+      'U' => y += 1
+      'L' => x -= 1
+      'D' => y -= 1
+      else => continue  // A single bead's fold is named "-".
+    }
+
+    points.push((x, y))
+  }
+
+  points
+}
+
+// Returns every walk, in every rotation and reflection.
+pub fn walks(beads: Int) -> List<Text> {
+  var names: List<Text> = [""]
+  for _ in 1..beads {
+    names = names.flat_map(name => ["R", "U", "L", "D"].map(step => "{name}{step}"))
+    names.retain(name => Set.of(points_of(name)).size == name.size + 1)
+  }
+
+  names
+}
+
+// Returns a name that a walk shares with its rotations and reflections, and with no other walk.
+pub fn class_of(name: Str) -> Text {
+  images = ["RULD", "ULDR", "LDRU", "DRUL", "RDLU", "DLUR", "LURD", "URDL"].map(letters => {
+    var image = ""
+    for step in name.bytes {
+      if "RULD".find(step) is some(at) { image.add(letters[at..at + 1]) }
+    }
+
+    image
+  })
+
+  images.sorted()[0]
+}
+
+// Returns one walk from each class.
+pub fn distinct_folds(beads: Int) -> List<Text> {
+  walks(beads).filter(name => class_of(name) == name).sorted()
+}
