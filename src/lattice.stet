@@ -34,3 +34,54 @@ pub spec fn is_standard(points: [Point]) -> Bool {
       points[j].y >= 0 or any i in 0..j { points[i].y > 0 }
     }
 }
+
+// Two beads, by their places in the chain.
+pub data Contact { earlier: Int, later: Int }
+
+// The beads are side by side on the grid, but aren't consecutive in the chain.
+pub spec fn is_contact(points: [Point], earlier: Int, later: Int) -> Bool {
+  0 <= earlier
+    and earlier + 1 < later
+    and later < points.size
+    and are_adjacent(points[earlier], points[later])
+}
+
+// The list has each of the walk's contacts once, and nothing else.
+pub spec fn lists_contacts(contacts: [Contact], points: [Point]) -> Bool {
+  contacts.all_distinct(contact => contact)
+    and (every contact in contacts { is_contact(points, contact.earlier, contact.later) })
+    and every later in 0..points.size {
+      every earlier in 0..later {
+        if is_contact(points, earlier, later) { contacts.has(Contact { earlier, later }) }
+      }
+    }
+}
+
+pub fn find_contacts(points: [Point]) -> List<Contact> {
+  claim lists_contacts(result, points)
+
+  var contacts = List<Contact>()
+  for later, point in points {
+    invariant lists_contacts(contacts, points[..later])
+
+    spec before = contacts
+    for earlier in 0..later - 1 {
+      invariant contacts.all_distinct(contact => contact)
+      invariant every contact in before { contacts.has(contact) }
+      invariant every contact in contacts {
+        is_contact(points, contact.earlier, contact.later)
+          and (contact.later < later or (contact.later == later and contact.earlier < earlier))
+      }
+
+      invariant every i in 0..earlier {
+        if is_contact(points, i, later) { contacts.has(Contact { earlier: i, later }) }
+      }
+
+      if (points[earlier].x - point.x).abs() + (points[earlier].y - point.y).abs() == 1 {
+        contacts.push(Contact { earlier, later })
+      }
+    }
+  }
+
+  contacts
+}

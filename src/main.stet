@@ -3,16 +3,23 @@ import cli
 import io
 import ./folds { Catalog, Length }
 import ./report
+import ./sequences { Sequence }
 
-// Folds chains of up to 14 beads on a square grid.
+// Folds chains of up to 14 beads on a square grid. In a sequence, H is sticky and P is plain.
 type Command =
-  | folds(beads: Length)  // list the distinct folds of a chain
+  | folds(beads: Length)                     // list the distinct folds of a chain
+  | score(sequence: Sequence, ScoreOptions)  // find a sequence's best folds
+
+data ScoreOptions {
+  all: Bool,  // show every best fold, however many tie
+}
 
 Command is cli.Cli
 
 fn run(command: Command) -> Text {
   match command {
     :folds(length) => report.fold_list(Catalog(length))
+    :score(sequence, options) => report.score(Catalog(sequence.length()), sequence, options.all)
   }
 }
 

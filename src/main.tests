@@ -37,3 +37,31 @@ test "a single bead has one fold" with scenarios {
 test "a length that's out of range is refused" with scenarios {
   expect_refusal("folds {each(0, 15, -1)}", 2, "BEADS: has to be from 1 to 14 (see --help)")
 }
+
+test "score finds a stable sequence's fold" with scenarios {
+  expect_output(
+    "score {each("HPPH", "hpph")}",
+    "HPPH is stable: it has one best fold, with 1 contact.\n\nRUL",
+  )
+}
+
+test "score shows the first few of many tied folds, or all of them" with scenarios {
+  with_tool(() => {
+    some_folds = run_command("score PPPPP").stdout
+    expect some_folds.starts_with("PPPPP isn't stable: 13 folds tie for best, with 0 contacts.\n")
+    expect some_folds.ends_with("\nThose are the first 6. Add --all to see the rest.\n")
+    expect some_folds.words().filter(word => word.starts_with("R")).size == 6
+
+    all_folds = run_command("score PPPPP --all").stdout
+    expect all_folds.words().filter(word => word.starts_with("R")).size == 13
+    expect not all_folds.contains("--all")
+  })
+}
+
+test "a bad sequence is refused" with scenarios {
+  expect_refusal(
+    "score {each("HPX", "HHHHHHHHHHHHHHH")}",
+    2,
+    "SEQUENCE has to be 1 to 14 letters, each H (sticky) or P (plain) (see --help)",
+  )
+}

@@ -48,3 +48,31 @@ pub fn class_of(name: Str) -> Text {
 pub fn distinct_folds(beads: Int) -> List<Text> {
   walks(beads).filter(name => class_of(name) == name).sorted()
 }
+
+pub fn sequences(beads: Int) -> List<Text> {
+  var all: List<Text> = [""]
+  for _ in 0..beads {
+    all = all.flat_map(start => ["H", "P"].map(bead => "{start}{bead}"))
+  }
+
+  all
+}
+
+// Counts the sticky beads that have a sticky bead to their right or above them, bonds aside.
+pub fn score(name: Str, sequence: Str) -> Int {
+  points = points_of(name)
+  var contacts = 0
+  for i, (x, y) in points {
+    for beside in [(x + 1, y), (x, y + 1)] {
+      j = points.find(beside) else continue
+      if (i - j).abs() > 1 and sequence[i] == 'H' and sequence[j] == 'H' { contacts += 1 }
+    }
+  }
+
+  contacts
+}
+
+pub fn best_folds(folds: [Text], sequence: Str) -> List<Text> {
+  most = folds.map(name => score(name, sequence)).max()
+  folds.filter(name => score(name, sequence) == most)
+}

@@ -1,0 +1,14 @@
+import ./model
+
+test "every short sequence has the model's best folds" {
+  length = each(1..=8)
+  catalog = Catalog(length)
+  folds = model.distinct_folds(length)
+  for letters in model.sequences(length) {
+    best = best_folds(catalog, Sequence.read(letters) else panic("a sequence"))
+    expected = model.best_folds(folds, letters)
+    expect best.folds.map(at => model.class_of(catalog.folds[at].name())).sorted() == expected
+    expect best.score == model.score(expected[0], letters)
+    expect (best.shape() is not none) == (expected.size == 1)
+  }
+}
