@@ -7,8 +7,12 @@ import ./sequences { Sequence }
 
 // Folds chains of up to 14 beads on a square grid. In a sequence, H is sticky and P is plain.
 type Command =
-  | folds(beads: Length)                     // list the distinct folds of a chain
-  | score(sequence: Sequence, ScoreOptions)  // find a sequence's best folds
+  | folds(beads: Length, FoldsOptions)       // list the distinct folds of a chain
+  | score(sequence: Sequence, ScoreOptions)  // draw a sequence's best folds
+
+data FoldsOptions {
+  draw: Bool,  // draw each fold
+}
 
 data ScoreOptions {
   all: Bool,  // show every best fold, however many tie
@@ -18,7 +22,7 @@ Command is cli.Cli
 
 fn run(command: Command) -> Text {
   match command {
-    :folds(length) => report.fold_list(Catalog(length))
+    :folds(length, options) => report.fold_list(Catalog(length), options.draw)
     :score(sequence, options) => report.score(Catalog(sequence.length()), sequence, options.all)
   }
 }

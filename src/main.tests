@@ -30,6 +30,20 @@ test "folds lists each fold by its steps" with scenarios {
   )
 }
 
+test "folds draws them on request" with scenarios {
+  expect_output(
+    "folds 3 --draw",
+    """
+      A chain of 3 beads has 2 distinct folds.
+
+      RR              RU
+      ○1───○2───○3         ○3
+                           │
+                      ○1───○2
+      """,
+  )
+}
+
 test "a single bead has one fold" with scenarios {
   expect_output("folds 1", "A chain of 1 bead has 1 distinct fold.\n\n-")
 }
@@ -41,7 +55,16 @@ test "a length that's out of range is refused" with scenarios {
 test "score finds a stable sequence's fold" with scenarios {
   expect_output(
     "score {each("HPPH", "hpph")}",
-    "HPPH is stable: it has one best fold, with 1 contact.\n\nRUL",
+    """
+      HPPH is stable: it has one best fold, with 1 contact.
+
+      RUL
+      ●4───○3
+      :    │
+      ●1───○2
+
+      ● sticky (H)   ○ plain (P)   ── bond   ·· contact
+      """,
   )
 }
 

@@ -4,10 +4,7 @@ import ./sequences { Sequence }
 
 // Counts the contacts whose beads are both sticky.
 pub fn score(fold: Fold, sequence: Sequence) -> Int {
-  fold.contacts.count(
-    contact => sequence.beads[contact.earlier] is :sticky
-      and sequence.beads[contact.later] is :sticky
-  )
+  fold.contacts.count(contact => sequence.attracts(contact))
 }
 
 // The fold at this place in the catalog scores more than every other.

@@ -1,15 +1,21 @@
 // A sequence says which of a chain's beads are sticky.
 import ./folds { Length, max_beads }
+import ./lattice { Contact }
 
 // These are the usual letters for this model, and stand for hydrophobic and polar.
-pub table Bead | letter: Str {
-  sticky       | "H"
-  plain        | "P"
+pub table Bead | letter: Str | symbol: Str {
+  sticky       | "H"         | "●"
+  plain        | "P"         | "○"
 }
 
 pub data Sequence { beads: List<Bead> } where 1 <= beads.size <= max_beads
 
 pub fn Sequence.length(self) -> Length { @beads.size }
+
+// A contact only counts if both of its beads are sticky.
+pub fn Sequence.attracts(self, contact: Contact) -> Bool {
+  @beads[contact.earlier] is :sticky and @beads[contact.later] is :sticky
+}
 
 pub Sequence is Shown {
   fn text(self) -> Text { @beads.map(bead => bead.letter).join("") }
