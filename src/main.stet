@@ -9,6 +9,7 @@ import ./sequences { Sequence }
 type Command =
   | folds(beads: Length, FoldsOptions)       // list the distinct folds of a chain
   | score(sequence: Sequence, ScoreOptions)  // draw a sequence's best folds
+  | mutate(sequence: Sequence)               // try every single-bead change
 
 data FoldsOptions {
   draw: Bool,  // draw each fold
@@ -24,6 +25,7 @@ fn run(command: Command) -> Text {
   match command {
     :folds(length, options) => report.fold_list(Catalog(length), options.draw)
     :score(sequence, options) => report.score(Catalog(sequence.length()), sequence, options.all)
+    :mutate(sequence) => report.mutation_scan(Catalog(sequence.length()), sequence)
   }
 }
 

@@ -88,3 +88,56 @@ test "a bad sequence is refused" with scenarios {
     "SEQUENCE has to be 1 to 14 letters, each H (sticky) or P (plain) (see --help)",
   )
 }
+
+test "mutate lists each change, and draws the new shapes" with scenarios {
+  expect_output(
+    "mutate HHPPHPPPPHP",
+    """
+      HHPPHPPPPHP is stable: it has one best fold, with 3 contacts.
+
+      Bead  Change  Mutant       Contacts  Best folds  Effect
+         1  H → P   PHPPHPPPPHP         2          10  loses stability
+         2  H → P   HPPPHPPPPHP         2           3  loses stability
+         3  P → H   HHHPHPPPPHP         3           1  keeps the shape
+         4  P → H   HHPHHPPPPHP         3           3  loses stability
+         5  H → P   HHPPPPPPPHP         1         109  loses stability
+         6  P → H   HHPPHHPPPHP         3           9  loses stability
+         7  P → H   HHPPHPHPPHP         4           1  changes the shape
+         8  P → H   HHPPHPPHPHP         4           2  loses stability
+         9  P → H   HHPPHPPPHHP         3           5  loses stability
+        10  H → P   HHPPHPPPPPP         1         621  loses stability
+        11  P → H   HHPPHPPPPHH         3           5  loses stability
+
+      Of 11 changes: 1 keeps the shape, 1 changes the shape, 9 lose stability.
+
+      Original             Bead 7 changed
+      HHPPHPPPPHP          HHPPHPHPPHP
+      RRULUULDDL           RURDDLDLUL
+           ○8───○7                   ○3───○4
+           │    │                    │    │
+           ○9   ○6              ●1───●2···●5
+           │    │               :    :    │
+      ○11──●10··●5───○4    ○11──●10··●7───○6
+           :    :    │          │    │
+           ●1───●2───○3         ○9───○8
+
+      ● sticky (H)   ○ plain (P)   ── bond   ·· contact
+      """,
+  )
+}
+
+test "mutate draws nothing if nothing is stable" with scenarios {
+  expect_output(
+    "mutate HPH",
+    """
+      HPH isn't stable: 2 folds tie for best, with 0 contacts.
+
+      Bead  Change  Mutant  Contacts  Best folds  Effect
+         1  H → P   PPH            0           2  stays unstable
+         2  P → H   HHH            0           2  stays unstable
+         3  H → P   HPP            0           2  stays unstable
+
+      Of 3 changes: 3 stay unstable.
+      """,
+  )
+}

@@ -76,3 +76,24 @@ pub fn best_folds(folds: [Text], sequence: Str) -> List<Text> {
   most = folds.map(name => score(name, sequence)).max()
   folds.filter(name => score(name, sequence) == most)
 }
+
+// Returns each stable sequence of this length, with its fold.
+pub fn stable_shapes(beads: Int) -> Map<Text, Text> {
+  folds = distinct_folds(beads)
+  var shapes = Map<Text, Text>()
+  for sequence in sequences(beads) {
+    if best_folds(folds, sequence) is [only] { shapes[sequence] = only }
+  }
+
+  shapes
+}
+
+// Returns the places where two sequences differ.
+pub fn differences(a: Str, b: Str) -> List<Int> {
+  var places = List<Int>()
+  for i, letter in a.bytes {
+    if letter != b[i] { places.push(i) }
+  }
+
+  places
+}

@@ -1,7 +1,9 @@
 // Words each command's answer.
+import unicode
 import ./drawing { Panel }
 import ./folds { Catalog, Fold }
-import ./scoring
+import ./mutations { Effect, Mutation }
+import ./scoring { Best }
 import ./sequences { Bead, Sequence }
 
 // A sequence with no sticky beads has over 100,000 best folds.
@@ -24,15 +26,18 @@ pub fn fold_list(catalog: Catalog, draws: Bool) -> Text {
   out
 }
 
-pub fn score(catalog: Catalog, sequence: Sequence, shows_all: Bool) -> Text {
-  best = scoring.best_folds(catalog, sequence)
+fn verdict(sequence: Sequence, best: Best) -> Text {
   contacts = best.score.with_noun("contact")
-  var out = if best.shape() is not none {
-    "{sequence} is stable: it has one best fold, with {contacts}.\n\n"
-  } else {
-    "{sequence} isn't stable: {best.folds.size.with_commas()} folds tie for best, with {contacts}.\n\n"
+  if best.shape() is not none {
+    return "{sequence} is stable: it has one best fold, with {contacts}."
   }
 
+  "{sequence} isn't stable: {best.folds.size.with_commas()} folds tie for best, with {contacts}."
+}
+
+pub fn score(catalog: Catalog, sequence: Sequence, shows_all: Bool) -> Text {
+  best = scoring.best_folds(catalog, sequence)
+  var out = "{verdict(sequence, best)}\n\n"
   shown = if shows_all { best.folds[..] } else { best.folds.first_items(best_folds_shown) }
   panels = shown.map(at => panel([catalog.folds[at].name()], catalog.folds[at], sequence))
   out.add("{drawing.gallery(panels)}\n{drawing.legend}\n")
@@ -41,4 +46,59 @@ pub fn score(catalog: Catalog, sequence: Sequence, shows_all: Bool) -> Text {
   }
 
   out
+}
+
+pub fn mutation_scan(catalog: Catalog, sequence: Sequence) -> Text {
+  best = scoring.best_folds(catalog, sequence)
+  scan = mutations.try_all(catalog, sequence)
+  var out = "{verdict(sequence, best)}\n\n{mutation_table(sequence, scan)}\n{effect_totals(scan)}\n"
+
+  var panels = List<Panel>()
+  if best.shape() is some(shape) {
+    fold = catalog.folds[shape]
+    panels.push(panel(["Original", sequence.text(), fold.name()], fold, sequence))
+  }
+
+  for bead, mutation in scan {
+    if mutation.best.shape() is some(shape) and mutation.effect is not :keeps {
+      fold = catalog.folds[shape]
+      caption: List<Text> = ["Bead {bead + 1} changed", mutation.mutant.text(), fold.name()]
+      panels.push(panel(caption, fold, mutation.mutant))
+    }
+  }
+
+  if not panels.is_empty() { out.add("\n{drawing.gallery(panels)}\n{drawing.legend}\n") }
+  out
+}
+
+fn mutation_table(sequence: Sequence, scan: [Mutation]) -> Text {
+  var rows: List<List<Text>> = [["Bead", "Change", "Mutant", "Contacts", "Best folds", "Effect"]]
+  for bead, mutation in scan {
+    rows.push([
+      "{bead + 1}",
+      change(sequence, mutation.mutant, bead),
+      mutation.mutant.text(),
+      "{mutation.best.score}",
+      mutation.best.folds.size.with_commas(),
+      mutation.effect.description,
+    ])
+  }
+
+  unicode.format_table(rows, [:right, :left, :left, :right, :right])
+}
+
+fn change(from: Sequence, to: Sequence, bead: Int) -> Text {
+  "{from.beads[bead].letter} → {to.beads[bead].letter}"
+}
+
+fn effect_totals(scan: [Mutation]) -> Text {
+  var totals = List<Text>()
+  for effect in Effect.all {
+    count = scan.count(mutation => mutation.effect == effect)
+    if count > 0 {
+      totals.push(count.with_noun(effect.description, effect.plural))
+    }
+  }
+
+  "Of {scan.size.with_noun("change")}: {totals.join(", ")}."
 }

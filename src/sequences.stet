@@ -17,6 +17,27 @@ pub fn Sequence.attracts(self, contact: Contact) -> Bool {
   @beads[contact.earlier] is :sticky and @beads[contact.later] is :sticky
 }
 
+// The two sequences differ in this bead, and in no other.
+pub spec fn differ_only_at(a: Sequence, b: Sequence, bead: Int) -> Bool {
+  a.beads.size == b.beads.size
+    and 0 <= bead < a.beads.size
+    and every i in 0..a.beads.size { (a.beads[i] != b.beads[i]) == (i == bead) }
+}
+
+pub fn Sequence.mutated(self, bead: Int) -> Sequence {
+  require 0 <= bead < @beads.size
+
+  claim differ_only_at(self, result, bead)
+
+  var beads = @beads
+  beads[bead] = match @beads[bead] {
+    :sticky => :plain
+    :plain => :sticky
+  }
+
+  Sequence { beads }
+}
+
 pub Sequence is Shown {
   fn text(self) -> Text { @beads.map(bead => bead.letter).join("") }
 }
