@@ -1,15 +1,17 @@
 // Reads the command line, and prints the report that it asks for.
 import cli
 import io
+import system
 import ./folds { Catalog, Length }
 import ./report
 import ./sequences { Sequence }
 
 // Folds chains of up to 14 beads on a square grid. In a sequence, H is sticky and P is plain.
 type Command =
-  | folds(beads: Length, FoldsOptions)       // list the distinct folds of a chain
+  | folds(beads: Length, FoldsOptions)  // list the distinct folds of a chain
   | score(sequence: Sequence, ScoreOptions)  // draw a sequence's best folds
-  | mutate(sequence: Sequence)               // try every single-bead change
+  | mutate(sequence: Sequence)  // try every single-bead change
+  | paths(from: Sequence)  // trace the mutations that keep a stable sequence's shape
 
 data FoldsOptions {
   draw: Bool,  // draw each fold
@@ -26,12 +28,16 @@ fn run(command: Command) -> Text {
     :folds(length, options) => report.fold_list(Catalog(length), options.draw)
     :score(sequence, options) => report.score(Catalog(sequence.length()), sequence, options.all)
     :mutate(sequence) => report.mutation_scan(Catalog(sequence.length()), sequence)
+    :paths(start) => report.all_paths(Catalog(start.length()), start)
   }
 }
 
 fn main() -> u8 {
   command = cli.read<Command>("chains") catch e { return cli.report(e) }
-  output = run(command)
+  output = run(command) catch e {
+    return io.report(1, "chains: {system.unquoted_line(e.reason)}")
+  }
+
   io.with_stdout(add => add(output)) catch e {
     return io.report(3, "chains: the output is incomplete: {e}")
   }

@@ -141,3 +141,29 @@ test "mutate draws nothing if nothing is stable" with scenarios {
       """,
   )
 }
+
+test "paths draws a tree of the changes that keep the shape" with scenarios {
+  expect_output(
+    "paths HPPH",
+    """
+      HPPH can reach 3 other sequences without changing shape.
+
+      HPPH
+      ├─ HHPH  bead 2: P → H
+      │  └─ HHHH  bead 3: P → H
+      └─ HPHH  bead 3: P → H
+
+      HPPH
+      RUL
+      ●4───○3
+      :    │
+      ●1───○2
+
+      ● sticky (H)   ○ plain (P)   ── bond   ·· contact
+      """,
+  )
+}
+
+test "a sequence that isn't stable has no paths" with scenarios {
+  expect_refusal("paths HPPP", 1, "HPPP isn't stable, so it has no shape to keep")
+}

@@ -97,3 +97,20 @@ pub fn differences(a: Str, b: Str) -> List<Int> {
 
   places
 }
+
+// Returns the fewest steps to each sequence that can be reached without leaving start's shape.
+pub fn distances(shapes: Map<Text, Text>, start: Str) -> Map<Text, Int> {
+  var reached = Map<Text, Int>()
+  reached[start] = 0
+  for steps in 1..shapes.size {
+    before = reached.keys()
+    for sequence, shape in shapes {
+      is_beside = before.any(known => differences(known, sequence).size == 1)
+      if is_beside and shape == shapes[start] and not reached.has(sequence) {
+        reached[sequence] = steps
+      }
+    }
+  }
+
+  reached
+}

@@ -1,6 +1,6 @@
 // Tries each single-bead change of a sequence, and says what it does to the shape.
 import ./folds { Catalog }
-import ./scoring { Best, best_folds, wins_alone }
+import ./scoring { Best, best_folds, shape_of, wins_alone }
 import ./sequences { Sequence, differ_only_at }
 
 pub table Effect | description: Str    | plural: Str {
@@ -41,7 +41,7 @@ pub fn try_all(catalog: Catalog, sequence: Sequence) -> List<Mutation> {
     (mutation.effect is :keeps) == share_a_shape(catalog, sequence, mutation.mutant)
   }
 
-  shape = best_folds(catalog, sequence).shape()
+  shape = shape_of(catalog, sequence)
   List.filled_by(sequence.beads.size, bead => {
     mutant = sequence.mutated(bead)
     best = best_folds(catalog, mutant)

@@ -3,6 +3,7 @@ import unicode
 import ./drawing { Panel }
 import ./folds { Catalog, Fold }
 import ./mutations { Effect, Mutation }
+import ./routes { Route }
 import ./scoring { Best }
 import ./sequences { Bead, Sequence }
 
@@ -12,6 +13,8 @@ const best_folds_shown = 6
 fn panel(take caption: List<Text>, fold: Fold, sequence: Sequence) -> Panel {
   Panel { lines: caption + drawing.picture(fold, sequence) }
 }
+
+fn figures(panels: [Panel]) -> Text { "{drawing.gallery(panels)}\n{drawing.legend}\n" }
 
 pub fn fold_list(catalog: Catalog, draws: Bool) -> Text {
   count = catalog.folds.size.with_noun("distinct fold", "distinct folds")
@@ -40,7 +43,7 @@ pub fn score(catalog: Catalog, sequence: Sequence, shows_all: Bool) -> Text {
   var out = "{verdict(sequence, best)}\n\n"
   shown = if shows_all { best.folds[..] } else { best.folds.first_items(best_folds_shown) }
   panels = shown.map(at => panel([catalog.folds[at].name()], catalog.folds[at], sequence))
-  out.add("{drawing.gallery(panels)}\n{drawing.legend}\n")
+  out.add(figures(panels))
   if shown.size < best.folds.size {
     out.add("\nThose are the first {shown.size}. Add --all to see the rest.\n")
   }
@@ -67,7 +70,7 @@ pub fn mutation_scan(catalog: Catalog, sequence: Sequence) -> Text {
     }
   }
 
-  if not panels.is_empty() { out.add("\n{drawing.gallery(panels)}\n{drawing.legend}\n") }
+  if not panels.is_empty() { out.add("\n{figures(panels)}") }
   out
 }
 
@@ -101,4 +104,47 @@ fn effect_totals(scan: [Mutation]) -> Text {
   }
 
   "Of {scan.size.with_noun("change")}: {totals.join(", ")}."
+}
+
+// Why there's no path to show.
+pub data NoPath { reason: Text }
+
+fn no_shape(sequence: Sequence) -> NoPath {
+  NoPath { reason: "{sequence} isn't stable, so it has no shape to keep" }
+}
+
+pub fn all_paths(catalog: Catalog, start: Sequence) -> Text {
+  network = routes.explore(catalog, start) else fail no_shape(start)
+  fold = catalog.folds[network.shape]
+  others = network.routes.size - 1
+  var out = if others == 0 {
+    "No single-bead change of {start} keeps its shape.\n"
+  } else {
+    "{start} can reach {others.with_noun("other sequence")} without changing shape.\n\n{start}\n"
+      + branches(network.routes, network.routes[0], "")
+  }
+
+  out.add("\n{figures([panel([start.text(), fold.name()], fold, start)])}")
+  out
+}
+
+// Draws the routes that continue `parent` as a tree, with a line for each step.
+fn branches(all: [Route], parent: Route, indent: Str) -> Text {
+  depth = parent.changes.size
+  children =
+    all.filter(route => route.changes.size == depth + 1 and route.sequences[depth] == parent.end())
+  var out = ""
+  for i, child in children {
+    (twig, below) = if i == children.size - 1 { ("└─ ", "   ") } else { ("├─ ", "│  ") }
+    out.add("{indent}{twig}{step(child, depth)}\n")
+    out.add(branches(all, child, "{indent}{below}"))
+  }
+
+  out
+}
+
+fn step(route: Route, at: Int) -> Text {
+  bead = route.changes[at]
+  mutant = route.sequences[at + 1]
+  "{mutant}  bead {bead + 1}: {change(route.sequences[at], mutant, bead)}"
 }

@@ -67,3 +67,11 @@ pub fn best_folds(catalog: Catalog, sequence: Sequence) -> Best {
 pub fn Best.shape(self) -> Int? {
   if @folds.size == 1 { @folds[0] } else { none }
 }
+
+pub fn shape_of(catalog: Catalog, sequence: Sequence) -> Int? {
+  require sequence.beads.size == catalog.length
+
+  claim every at: Int { (result == at) == wins_alone(catalog, sequence, at) }
+
+  best_folds(catalog, sequence).shape()
+}
