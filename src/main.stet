@@ -11,7 +11,7 @@ type Command =
   | folds(beads: Length, FoldsOptions)  // list the distinct folds of a chain
   | score(sequence: Sequence, ScoreOptions)  // draw a sequence's best folds
   | mutate(sequence: Sequence)  // try every single-bead change
-  | paths(from: Sequence)  // trace the mutations that keep a stable sequence's shape
+  | paths(from: Sequence, to: Sequence?)  // trace the mutations that keep a stable sequence's shape
 
 data FoldsOptions {
   draw: Bool,  // draw each fold
@@ -28,14 +28,24 @@ fn run(command: Command) -> Text {
     :folds(length, options) => report.fold_list(Catalog(length), options.draw)
     :score(sequence, options) => report.score(Catalog(sequence.length()), sequence, options.all)
     :mutate(sequence) => report.mutation_scan(Catalog(sequence.length()), sequence)
-    :paths(start) => report.all_paths(Catalog(start.length()), start)
+    :paths(start, none) => report.all_paths(Catalog(start.length()), start)
+    :paths(start, some(goal)) => {
+      if goal.length() != start.length() {
+        fail cli.invalid("chains", "FROM and TO have to be the same length")
+      }
+
+      report.one_path(Catalog(start.length()), start, goal)
+    }
   }
 }
 
 fn main() -> u8 {
   command = cli.read<Command>("chains") catch e { return cli.report(e) }
   output = run(command) catch e {
-    return io.report(1, "chains: {system.unquoted_line(e.reason)}")
+    return match e {
+      cli.Error(problem) => cli.report(problem)
+      report.NoPath(no_path) => io.report(1, "chains: {system.unquoted_line(no_path.reason)}")
+    }
   }
 
   io.with_stdout(add => add(output)) catch e {

@@ -167,3 +167,48 @@ test "paths draws a tree of the changes that keep the shape" with scenarios {
 test "a sequence that isn't stable has no paths" with scenarios {
   expect_refusal("paths HPPP", 1, "HPPP isn't stable, so it has no shape to keep")
 }
+
+test "paths traces a shortest path between two sequences" with scenarios {
+  expect_output(
+    "paths HHHH HPPH",
+    """
+      HHHH reaches HPPH in 2 steps, without changing shape.
+
+      HHHH
+      HPHH  bead 2: H → P
+      HPPH  bead 3: H → P
+
+      HHHH       HPHH       HPPH
+      RUL        RUL        RUL
+      ●4───●3    ●4───●3    ●4───○3
+      :    │     :    │     :    │
+      ●1───●2    ●1───○2    ●1───○2
+
+      ● sticky (H)   ○ plain (P)   ── bond   ·· contact
+      """,
+  )
+}
+
+test "a path may have no steps, and a sequence no paths" with scenarios {
+  with_tool(() => {
+    expect run_command("paths HPPH HPPH").stdout.starts_with("HPPH reaches HPPH in 0 steps,")
+    expect run_command("paths HHPPHH").stdout
+      .starts_with("No single-bead change of HHPPHH keeps its shape.\n\nHHPPHH\nRRULL\n")
+  })
+}
+
+test "paths says why two sequences aren't joined" with scenarios {
+  (arguments, exit_code, message): (Str, u8, Str) = each(
+    ("HPPP HPPH", 1, "HPPP isn't stable, so it has no shape to keep"),
+    ("HPPH PPPH", 1, "PPPH isn't stable, so it has no shape to keep"),
+    ("HPHPPH HPPHPH", 1, "HPHPPH and HPPHPH have different shapes, RUULD and RULLD"),
+    (
+      "PHHPPHPPHPPPHP PHPPPHPPHHPPHP",
+      1,
+      "PHHPPHPPHPPPHP and PHPPPHPPHHPPHP have the same shape, but every path between them leaves it",
+    ),
+    ("HPPH HPPHH", 2, "FROM and TO have to be the same length (see --help)"),
+  )
+
+  expect_refusal("paths {arguments}", exit_code, message)
+}

@@ -148,3 +148,25 @@ fn step(route: Route, at: Int) -> Text {
   mutant = route.sequences[at + 1]
   "{mutant}  bead {bead + 1}: {change(route.sequences[at], mutant, bead)}"
 }
+
+pub fn one_path(catalog: Catalog, start: Sequence, goal: Sequence) -> Text {
+  network = routes.explore(catalog, start) else fail no_shape(start)
+  goal_shape = scoring.shape_of(catalog, goal) else fail no_shape(goal)
+  fold = catalog.folds[network.shape]
+  if goal_shape != network.shape {
+    names = "{fold.name()} and {catalog.folds[goal_shape].name()}"
+    fail NoPath { reason: "{start} and {goal} have different shapes, {names}" }
+  }
+
+  route = network.route_to(goal) else fail NoPath {
+    reason: "{start} and {goal} have the same shape, but every path between them leaves it",
+  }
+
+  steps = route.changes.size.with_noun("step")
+  var out = "{start} reaches {goal} in {steps}, without changing shape.\n\n{start}\n"
+  for at in 0..route.changes.size { out.add("{step(route, at)}\n") }
+
+  panels = route.sequences.map(sequence => panel([sequence.text(), fold.name()], fold, sequence))
+  out.add("\n{figures(panels)}")
+  out
+}

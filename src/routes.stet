@@ -54,3 +54,10 @@ pub fn explore(catalog: Catalog, start: Sequence) -> Network? {
 
   Network { shape, routes }
 }
+
+pub fn Network.route_to(self, goal: Sequence) -> read Route? {
+  claim if result is some(route) { @routes.has(route) and route.end() == goal }
+  claim (result is none) == every route in @routes { route.end() != goal }
+
+  @routes.first_where(route => route.end() == goal)
+}
