@@ -8,12 +8,13 @@ import ./sequences { Sequence }
 
 // Folds chains of up to 14 beads on a square grid. In a sequence, H is sticky and P is plain.
 type Command =
-  | folds(beads: Length, FoldsOptions)  // list the distinct folds of a chain
+  | folds(beads: Length, ListOptions)  // list the distinct folds of a chain
+  | stable(beads: Length, ListOptions)  // list the stable sequences, by shape
   | score(sequence: Sequence, ScoreOptions)  // draw a sequence's best folds
   | mutate(sequence: Sequence)  // try every single-bead change
   | paths(from: Sequence, to: Sequence?)  // trace the mutations that keep a stable sequence's shape
 
-data FoldsOptions {
+data ListOptions {
   draw: Bool,  // draw each fold
 }
 
@@ -26,6 +27,7 @@ Command is cli.Cli
 fn run(command: Command) -> Text {
   match command {
     :folds(length, options) => report.fold_list(Catalog(length), options.draw)
+    :stable(length, options) => report.stable_list(Catalog(length), options.draw)
     :score(sequence, options) => report.score(Catalog(sequence.length()), sequence, options.all)
     :mutate(sequence) => report.mutation_scan(Catalog(sequence.length()), sequence)
     :paths(start, none) => report.all_paths(Catalog(start.length()), start)

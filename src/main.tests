@@ -212,3 +212,48 @@ test "paths says why two sequences aren't joined" with scenarios {
 
   expect_refusal("paths {arguments}", exit_code, message)
 }
+
+test "stable lists the sequences of each shape" with scenarios {
+  expect_output(
+    "stable 6",
+    """
+      A chain of 6 beads has 7 stable sequences, in 3 shapes.
+
+      HHHPPH  RUULD
+      HPHPHH  RUULD
+      HPHPPH  RUULD
+
+      HHPHPH  RULLD
+      HPPHHH  RULLD
+      HPPHPH  RULLD
+
+      HHPPHH  RRULL
+      """,
+  )
+}
+
+test "stable draws the shapes on request" with scenarios {
+  expect_output(
+    "stable 4 --draw",
+    """
+      A chain of 4 beads has 4 stable sequences, in 1 shape.
+
+      Each shape is drawn with the first of its sequences.
+
+      RUL
+      ●4───●3
+      :    │
+      ●1───●2
+      HHHH
+      HHPH
+      HPHH
+      HPPH
+
+      ● sticky (H)   ○ plain (P)   ── bond   ·· contact
+      """,
+  )
+}
+
+test "some lengths have no stable sequences" with scenarios {
+  expect_output("stable 5 {each("", "--draw")}", "A chain of 5 beads has no stable sequences.")
+}

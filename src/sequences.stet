@@ -10,6 +10,16 @@ pub table Bead | letter: Str | symbol: Str {
 
 pub data Sequence { beads: List<Bead> } where 1 <= beads.size <= max_beads
 
+// Returns every sequence of this length, in alphabetical order.
+pub fn Sequence.all(length: Length) -> List<Sequence> {
+  var chains: List<List<Bead>> = [[]]
+  for _ in 0..length {
+    chains = chains.flat_map(beads => Bead.all.map(bead => beads + [bead]))
+  }
+
+  chains.map(beads => Sequence { beads })
+}
+
 pub fn Sequence.length(self) -> Length { @beads.size }
 
 // A contact only counts if both of its beads are sticky.
