@@ -36,11 +36,80 @@ fn Fold.allows(self, next: Point) -> Bool {
   not @points.has(next) and (next.y >= 0 or @points.any(point => point.y > 0))
 }
 
+// The folds are the standard walks of this length, once each.
+pub spec fn are_all_folds(folds: [Fold], length: Int) -> Bool {
+  (every fold in folds { fold.points.size == length })
+    and folds.all_distinct(fold => fold.points)
+    and every walk: List<Point> {
+      if walk.size == length and is_walk(walk) and is_standard(walk) { has_walk(folds, walk) }
+    }
+}
+
+pub spec fn has_walk(folds: [Fold], walk: [Point]) -> Bool {
+  any fold in folds { fold.points == walk }
+}
+
 // Returns each way to add one bead to the end.
 fn Fold.extensions(self) -> List<Fold> {
+  claim every fold in result {
+    fold.points.size == @points.size + 1 and fold.points[..@points.size] == @points
+  }
+
+  claim result.all_distinct(fold => fold.points)
+  claim every next: Point {
+    if is_walk(@points + [next]) and is_standard(@points + [next]) {
+      has_walk(result, @points + [next])
+    }
+  }
+
+  @points[@points.size - 1].neighbors()
+    .filter(next => @allows(next))
+    .map(next => Fold.along(@points + [next]))
+}
+
+// Turns the folds of one length into those of the next.
+fn lengthen(folds: [Fold], length: Int) -> List<Fold> {
+  proved require length >= 1 and are_all_folds(folds, length)
+
+  claim are_all_folds(result, length + 1)
+
   var longer = List<Fold>()
-  for next in @points[@points.size - 1].neighbors() {
-    if @allows(next) { longer.push(Fold.along(@points + [next])) }
+  for at, fold in folds {
+    invariant every made in longer {
+      made.points.size == length + 1 and has_walk(folds[..at], made.points[..length])
+    }
+
+    invariant longer.all_distinct(made => made.points)
+    invariant every walk: List<Point> {
+      if walk.size == length + 1
+          and is_walk(walk)
+          and is_standard(walk)
+          and has_walk(folds[..at], walk[..length]) {
+        has_walk(longer, walk)
+      }
+    }
+
+    extensions = fold.extensions()
+    prove every made in longer { made.points[..length] != fold.points }
+    prove every walk: List<Point> {
+      if walk.size == length + 1
+          and is_walk(walk)
+          and is_standard(walk)
+          and walk[..length] == fold.points {
+        has_walk(extensions, walk)
+      }
+    } by {
+      prove walk == fold.points + [walk[length]]
+    }
+
+    longer.append(extensions)
+  }
+
+  prove every walk: List<Point> {
+    if walk.size == length + 1 and is_walk(walk) and is_standard(walk) { has_walk(longer, walk) }
+  } by {
+    prove is_walk(walk[..length]) and is_standard(walk[..length])
+    prove has_walk(folds, walk[..length])
   }
 
   longer
@@ -48,11 +117,17 @@ fn Fold.extensions(self) -> List<Fold> {
 
 // Every distinct fold of a chain of one length.
 pub type Catalog { pub readonly length: Length, pub readonly folds: List<Fold> }
-  claim every fold in @folds { fold.points.size == @length }
+  claim are_all_folds(@folds, @length)
 
 pub fn Catalog.new(length: Length) -> Catalog {
+  claim result.length == length
+
   var folds: List<Fold> = [Fold.along([origin])]
-  for _ in 1..length { folds = folds.flat_map(fold => fold.extensions()) }
+  for beads in 1..length {
+    invariant are_all_folds(folds, beads)
+
+    folds = lengthen(folds, beads)
+  }
 
   Catalog { length, folds }
 }
