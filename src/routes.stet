@@ -23,6 +23,24 @@ pub spec fn keeps_shape(catalog: Catalog, route: Route, start: Sequence, shape: 
   }
 }
 
+// One of the routes gets to `goal` in no more than this many steps.
+pub spec fn reaches(routes: [Route], goal: Sequence, steps: Int) -> Bool {
+  any route in routes {
+    route.sequences[route.changes.size] == goal and route.changes.size <= steps
+  }
+}
+
+// Wherever changing this bead of the route's end keeps the shape, the routes get there in one more
+// step, or sooner.
+spec fn has_tried(catalog: Catalog, shape: Int, routes: [Route], route: Route, bead: Int) -> Bool {
+  every mutant: Sequence {
+    if differ_only_at(route.sequences[route.changes.size], mutant, bead)
+        and wins_alone(catalog, mutant, shape) {
+      reaches(routes, mutant, route.changes.size + 1)
+    }
+  }
+}
+
 // A shape, and a shortest route to each sequence that can be reached without leaving it. The
 // routes are nearest first, so the first has no steps.
 pub data Network { shape: Int, routes: List<Route> }
@@ -31,28 +49,110 @@ pub data Network { shape: Int, routes: List<Route> }
 pub fn explore(catalog: Catalog, start: Sequence) -> Network? {
   require start.beads.size == catalog.length
 
+  claim result?.shape == shape_of(catalog, start)
   claim if result is some(network) {
     every route in network.routes { keeps_shape(catalog, route, start, network.shape) }
+  }
+
+  // No other route that keeps the shape gets anywhere new, or anywhere sooner.
+  claim if result is some(network) {
+    every other: Route {
+      if keeps_shape(catalog, other, start, network.shape) {
+        reaches(network.routes, other.sequences[other.changes.size], other.changes.size)
+      }
+    }
   }
 
   shape = try shape_of(catalog, start)
   var routes: List<Route> = [Route { sequences: [start], changes: [] }]
   var next = 0
   while next < routes.size {
+    invariant 0 <= next <= routes.size and reaches(routes, start, 0)
     invariant every route in routes { keeps_shape(catalog, route, start, shape) }
-
-    for bead in 0..catalog.length {
-      invariant every route in routes { keeps_shape(catalog, route, start, shape) }
-
-      longer = routes[next].extended(bead)
-      is_known = routes.any(route => route.end() == longer.end())
-      if not is_known and shape_of(catalog, longer.end()) == shape { routes.push(longer) }
+    invariant every j in 0..routes.size {
+      every i in 0..j { routes[i].changes.size <= routes[j].changes.size }
     }
 
+    invariant next == routes.size
+      or every route in routes { route.changes.size <= routes[next].changes.size + 1 }
+    invariant every done in 0..next {
+      every bead in 0..catalog.length { has_tried(catalog, shape, routes, routes[done], bead) }
+    }
+
+    spec before = routes
+    routes.extend(branch_out(catalog, shape, routes, routes[next]))
+    prove every i in 0..before.size { routes[i] == before[i] }
     next += 1
   }
 
+  prove every other: Route {
+    if keeps_shape(catalog, other, start, shape) {
+      reaches(routes, other.sequences[other.changes.size], other.changes.size)
+    }
+  } by {
+    keeps_up(catalog, shape, routes, other, other.changes.size)
+  }
+
   Network { shape, routes }
+}
+
+// Returns the routes that add a step to `route`, keep the shape, and end somewhere new.
+fn branch_out(catalog: Catalog, shape: Int, known: [Route], route: Route) -> List<Route> {
+  proved require keeps_shape(catalog, route, route.sequences[0], shape)
+  proved require every other in known { other.changes.size <= route.changes.size + 1 }
+
+  claim every longer in result {
+    keeps_shape(catalog, longer, route.sequences[0], shape)
+      and longer.changes.size == route.changes.size + 1
+  }
+
+  claim every bead in 0..catalog.length { has_tried(catalog, shape, known + result, route, bead) }
+
+  var branches = List<Route>()
+  for bead in 0..catalog.length {
+    invariant every longer in branches {
+      keeps_shape(catalog, longer, route.sequences[0], shape)
+        and longer.changes.size == route.changes.size + 1
+    }
+
+    invariant every done in 0..bead { has_tried(catalog, shape, known + branches, route, done) }
+
+    longer = route.extended(bead)
+    prove every mutant: Sequence {
+      if differ_only_at(route.sequences[route.changes.size], mutant, bead) {
+        mutant == longer.sequences[longer.changes.size]
+      }
+    }
+
+    is_known = known.any(other => other.end() == longer.end())
+    if not is_known and shape_of(catalog, longer.end()) == shape { branches.push(longer) }
+  }
+
+  branches
+}
+
+// Once every change has been tried, the routes keep up with any other route, step by step.
+proof fn keeps_up(catalog: Catalog, shape: Int, routes: [Route], other: Route, steps: Int) {
+  require 0 <= steps <= other.changes.size
+  require keeps_shape(catalog, other, other.sequences[0], shape)
+    and reaches(routes, other.sequences[0], 0)
+  require every route in routes {
+    every bead in 0..catalog.length { has_tried(catalog, shape, routes, route, bead) }
+  }
+
+  claim reaches(routes, other.sequences[steps], steps)
+
+  if steps > 0 {
+    keeps_up(catalog, shape, routes, other, steps - 1)
+    prove differ_only_at(
+      other.sequences[steps - 1],
+      other.sequences[steps],
+      other.changes[steps - 1],
+    )
+    prove every route in routes {
+      has_tried(catalog, shape, routes, route, other.changes[steps - 1])
+    }
+  }
 }
 
 pub fn Network.route_to(self, goal: Sequence) -> read Route? {
