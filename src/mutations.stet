@@ -1,6 +1,6 @@
 // Tries each single-bead change of a sequence, and says what it does to the shape.
 import ./folds { Catalog }
-import ./scoring { Best, best_folds, shape_of, wins_alone }
+import ./scoring { Best, best_folds, is_stable, shape_of, wins_alone }
 import ./sequences { Sequence, differ_only_at }
 
 pub table Effect | description: Str    | plural: Str {
@@ -39,6 +39,12 @@ pub fn try_all(catalog: Catalog, sequence: Sequence) -> List<Mutation> {
   claim every mutation in result { mutation.best == best_folds(catalog, mutation.mutant) }
   claim every mutation in result {
     (mutation.effect is :keeps) == share_a_shape(catalog, sequence, mutation.mutant)
+  }
+
+  // The effect also tells the truth about which of the two sequences are stable.
+  claim every mutation in result {
+    (mutation.effect is :keeps | :changes | :loses) == is_stable(catalog, sequence)
+      and (mutation.effect is :keeps | :changes | :gains) == is_stable(catalog, mutation.mutant)
   }
 
   shape = shape_of(catalog, sequence)

@@ -4,6 +4,11 @@ import ./sequences { Sequence }
 
 // Counts the contacts whose beads are both sticky.
 pub fn score(fold: Fold, sequence: Sequence) -> Int {
+  claim result == fold.contacts.count(
+    contact => sequence.beads[contact.earlier] == :sticky
+      and sequence.beads[contact.later] == :sticky
+  )
+
   fold.contacts.count(contact => sequence.attracts(contact))
 }
 
@@ -13,6 +18,10 @@ pub spec fn wins_alone(catalog: Catalog, sequence: Sequence, winner: Int) -> Boo
     other == winner
       or score(catalog.folds[other], sequence) < score(catalog.folds[winner], sequence)
   }
+}
+
+pub spec fn is_stable(catalog: Catalog, sequence: Sequence) -> Bool {
+  any shape in 0..catalog.folds.size { wins_alone(catalog, sequence, shape) }
 }
 
 // The highest score, and the places in the catalog of the folds that reach it.
