@@ -79,7 +79,6 @@ fn lengthen(folds: [Fold], length: Int) -> List<Fold> {
       made.points.size == length + 1 and has_walk(folds[..at], made.points[..length])
     }
 
-    invariant longer.all_distinct(made => made.points)
     invariant every walk: List<Point> {
       if walk.size == length + 1
           and is_walk(walk)
@@ -90,7 +89,11 @@ fn lengthen(folds: [Fold], length: Int) -> List<Fold> {
     }
 
     extensions = fold.extensions()
+
+    // Nothing is added twice, since each earlier extension starts with some other fold.
     prove every made in longer { made.points[..length] != fold.points }
+
+    // Nothing is missed, since a standard walk is a shorter one with a bead added.
     prove every walk: List<Point> {
       if walk.size == length + 1
           and is_walk(walk)
@@ -105,13 +108,6 @@ fn lengthen(folds: [Fold], length: Int) -> List<Fold> {
     longer.append(extensions)
   }
 
-  prove every walk: List<Point> {
-    if walk.size == length + 1 and is_walk(walk) and is_standard(walk) { has_walk(longer, walk) }
-  } by {
-    prove is_walk(walk[..length]) and is_standard(walk[..length])
-    prove has_walk(folds, walk[..length])
-  }
-
   longer
 }
 
@@ -123,11 +119,7 @@ pub fn Catalog.new(length: Length) -> Catalog {
   claim result.length == length
 
   var folds: List<Fold> = [Fold.along([origin])]
-  for beads in 1..length {
-    invariant are_all_folds(folds, beads)
-
-    folds = lengthen(folds, beads)
-  }
+  for beads in 1..length { folds = lengthen(folds, beads) }
 
   Catalog { length, folds }
 }

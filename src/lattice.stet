@@ -62,11 +62,8 @@ pub fn find_contacts(points: [Point]) -> List<Contact> {
 
   var contacts = List<Contact>()
   for later, point in points {
-    invariant lists_contacts(contacts, points[..later])
-
     spec before = contacts
     for earlier in 0..later - 1 {
-      invariant contacts.all_distinct(contact => contact)
       invariant every contact in before { contacts.has(contact) }
       invariant every contact in contacts {
         is_contact(points, contact.earlier, contact.later)

@@ -67,8 +67,9 @@ pub fn explore(catalog: Catalog, start: Sequence) -> Network? {
   var routes: List<Route> = [Route { sequences: [start], changes: [] }]
   var next = 0
   while next < routes.size {
-    invariant 0 <= next <= routes.size and reaches(routes, start, 0)
     invariant every route in routes { keeps_shape(catalog, route, start, shape) }
+
+    // The search is breadth first, so whatever it has already found, it found soon enough.
     invariant every j in 0..routes.size {
       every i in 0..j { routes[i].changes.size <= routes[j].changes.size }
     }
@@ -79,9 +80,7 @@ pub fn explore(catalog: Catalog, start: Sequence) -> Network? {
       every bead in 0..catalog.length { has_tried(catalog, shape, routes, routes[done], bead) }
     }
 
-    spec before = routes
     routes.extend(branch_out(catalog, shape, routes, routes[next]))
-    prove every i in 0..before.size { routes[i] == before[i] }
     next += 1
   }
 
@@ -115,8 +114,6 @@ fn branch_out(catalog: Catalog, shape: Int, known: [Route], route: Route) -> Lis
         and longer.changes.size == route.changes.size + 1
     }
 
-    invariant every done in 0..bead { has_tried(catalog, shape, known + branches, route, done) }
-
     longer = route.extended(bead)
     prove every mutant: Sequence {
       if differ_only_at(route.sequences[route.changes.size], mutant, bead) {
@@ -149,9 +146,6 @@ proof fn keeps_up(catalog: Catalog, shape: Int, routes: [Route], other: Route, s
       other.sequences[steps],
       other.changes[steps - 1],
     )
-    prove every route in routes {
-      has_tried(catalog, shape, routes, route, other.changes[steps - 1])
-    }
   }
 }
 

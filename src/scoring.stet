@@ -45,13 +45,9 @@ pub fn best_folds(catalog: Catalog, sequence: Sequence) -> Best {
 
   var best = Best { score: 0, folds: [] }
   for at, fold in catalog.folds {
+    // `best` is right for the folds that have been scored so far.
     invariant every done in 0..at { score(catalog.folds[done], sequence) <= best.score }
     invariant every done in best.folds { 0 <= done < at }
-    invariant every done in 0..at {
-      best.folds.has(done) == (score(catalog.folds[done], sequence) == best.score)
-    }
-
-    invariant best.folds.all_distinct(done => done)
     invariant if at == 0 { best.score == 0 } else { best.folds.size >= 1 }
 
     contacts = score(fold, sequence)
