@@ -20,3 +20,13 @@
 5. Every single-bead change is tried, and I'm told that it keeps the shape only if it does.
 6. Each step in a mutation path changes exactly one bead, and leaves the shape unchanged.
 7. A drawing shows the fold that it names: every bead, bond and contact, and nothing else.
+
+## Other rules
+- A sequence may be typed in either case, and is printed in capitals.
+- A single bead's fold has no steps, and is named `-`.
+- Folds are listed by their steps, in the order R, U, L, D. `stable` puts the shape with the most
+  sequences first, and lists each shape's sequences alphabetically.
+- `mutate` accepts a sequence that isn't stable, and says which changes make it stable.
+- Of several shortest paths, the one that changes the lowest-numbered bead first is shown.
+- Drawings are set side by side within 80 columns. They only mark the contacts that score, so
+  `folds --draw`, whose beads are all plain, marks none.
