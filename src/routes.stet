@@ -30,6 +30,10 @@ pub spec fn reaches(routes: [Route], goal: Sequence, steps: Int) -> Bool {
   }
 }
 
+pub spec fn end_apart(routes: [Route]) -> Bool {
+  routes.all_distinct(route => route.sequences[route.changes.size])
+}
+
 // Wherever changing this bead of the route's end keeps the shape, the routes get there in one more
 // step, or sooner.
 spec fn has_tried(catalog: Catalog, shape: Int, routes: [Route], route: Route, bead: Int) -> Bool {
@@ -63,10 +67,14 @@ pub fn explore(catalog: Catalog, start: Sequence) -> Network? {
     }
   }
 
+  // Each sequence has just one route, so the one that's shown is that shortest one.
+  claim if result is some(network) { end_apart(network.routes) }
+
   shape = try shape_of(catalog, start)
   var routes: List<Route> = [Route { sequences: [start], changes: [] }]
   var next = 0
   while next < routes.size {
+    invariant end_apart(routes)
     invariant every route in routes { keeps_shape(catalog, route, start, shape) }
 
     // The search is breadth first, so whatever it has already found, it found soon enough.
@@ -99,7 +107,9 @@ pub fn explore(catalog: Catalog, start: Sequence) -> Network? {
 fn branch_out(catalog: Catalog, shape: Int, known: [Route], route: Route) -> List<Route> {
   proved require keeps_shape(catalog, route, route.sequences[0], shape)
   proved require every other in known { other.changes.size <= route.changes.size + 1 }
+  proved require end_apart(known)
 
+  claim end_apart(known + result)
   claim every longer in result {
     keeps_shape(catalog, longer, route.sequences[0], shape)
       and longer.changes.size == route.changes.size + 1
@@ -109,6 +119,14 @@ fn branch_out(catalog: Catalog, shape: Int, known: [Route], route: Route) -> Lis
 
   var branches = List<Route>()
   for bead in 0..catalog.length {
+    invariant end_apart(known + branches)
+
+    // Each branch changes a different bead, so none ends where the next one will.
+    invariant every longer in branches {
+      longer.sequences[longer.changes.size].beads[bead..]
+        == route.sequences[route.changes.size].beads[bead..]
+    }
+
     invariant every longer in branches {
       keeps_shape(catalog, longer, route.sequences[0], shape)
         and longer.changes.size == route.changes.size + 1
