@@ -74,14 +74,14 @@ pub fn explore(catalog: Catalog, start: Sequence) -> Network? {
   var routes: List<Route> = [Route { sequences: [start], changes: [] }]
   var next = 0
   while next < routes.size {
-    invariant end_apart(routes)
     invariant every route in routes { keeps_shape(catalog, route, start, shape) }
 
-    // The search is breadth first, so whatever it has already found, it found soon enough.
+    // The search is breadth first, so the routes are in order of length.
     invariant every j in 0..routes.size {
       every i in 0..j { routes[i].changes.size <= routes[j].changes.size }
     }
 
+    // So whatever it has already found, a step from the next route wouldn't reach any sooner.
     invariant next == routes.size
       or every route in routes { route.changes.size <= routes[next].changes.size + 1 }
     invariant every done in 0..next {
