@@ -126,6 +126,32 @@ test "mutate lists each change, and draws the new shapes" with scenarios {
   )
 }
 
+test "mutate says which change makes a sequence stable, and draws its shape" with scenarios {
+  expect_output(
+    "mutate HPPP",
+    """
+      HPPP isn't stable: 5 folds tie for best, with 0 contacts.
+
+      Bead  Change  Mutant  Contacts  Best folds  Effect
+         1  H → P   PPPP           0           5  stays unstable
+         2  P → H   HHPP           0           5  stays unstable
+         3  P → H   HPHP           0           5  stays unstable
+         4  P → H   HPPH           1           1  becomes stable
+
+      Of 4 changes: 1 becomes stable, 3 stay unstable.
+
+      Bead 4 changed
+      HPPH
+      RUL
+      ●4───○3
+      :    │
+      ●1───○2
+
+      ● sticky (H)   ○ plain (P)   ── bond   ·· contact
+      """,
+  )
+}
+
 test "mutate draws nothing if nothing is stable" with scenarios {
   expect_output(
     "mutate HPH",
