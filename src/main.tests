@@ -190,6 +190,30 @@ test "paths draws a tree of the changes that keep the shape" with scenarios {
   )
 }
 
+test "a deep tree only continues the lines that have a branch below" with scenarios {
+  with_tool(() => {
+    expect run_command("paths HPPPHPPHHHHHHH").stdout.split_text("\n\n").get(1) == """
+      HPPPHPPHHHHHHH
+      ├─ HPHPHPPHHHHHHH  bead 3: P → H
+      │  ├─ HPHPHPPHPHHHHH  bead 9: H → P
+      │  │  └─ HPHPHPPHPHPHHH  bead 11: H → P
+      │  │     ├─ HPHHHPPHPHPHHH  bead 4: P → H
+      │  │     │  └─ HPHHHPPHPPPHHH  bead 10: H → P
+      │  │     ├─ HPHPHHPHPHPHHH  bead 6: P → H
+      │  │     ├─ HPHPHPPHPPPHHH  bead 10: H → P
+      │  │     └─ HPHPHPPHPHPPHH  bead 12: H → P
+      │  │        └─ HPHPHPHHPHPPHH  bead 7: P → H
+      │  └─ HPHPHPPHHHPHHH  bead 11: H → P
+      │     └─ HPHHHPPHHHPHHH  bead 4: P → H
+      ├─ HPPPHPPHPHHHHH  bead 9: H → P
+      │  └─ HPPPHPPHPHPHHH  bead 11: H → P
+      │     ├─ HPPPHHPHPHPHHH  bead 6: P → H
+      │     └─ HPPPHPPHPPPHHH  bead 10: H → P
+      └─ HPPPHPPHHHPHHH  bead 11: H → P
+      """
+  })
+}
+
 test "a sequence that isn't stable has no paths" with scenarios {
   expect_refusal("paths HPPP", 1, "HPPP isn't stable, so it has no shape to keep")
 }
