@@ -1,4 +1,5 @@
 // These tests run the real main on a simulated machine.
+import system { FakeEnv, FakeLog, FakeStdout }
 import server/scenarios { CommandResult, run_command }
 
 fn with_tool(scene: fn()) { scenarios.run(main, autostart: false, scene) }
@@ -306,4 +307,13 @@ test "stable draws the shapes on request" with scenarios {
 
 test "some lengths have no stable sequences" with scenarios {
   expect_output("stable 5 {each("", "--draw")}", "A chain of 5 beads has no stable sequences.")
+}
+
+test "the exit code is 3 if the output can't be written" {
+  command = each("folds 4", "stable 4", "score HPPH", "mutate HPPH", "paths HPPH")
+  env = FakeEnv { arguments: command.words().map(word => copy word) }
+  with Env = env, Stdout, Console = FakeStdout { lost: true }, Log = FakeLog.new() {
+    expect main() == 3
+    expect Log.lines is [line] and line.starts_with("chains: the output is incomplete: ")
+  }
 }
