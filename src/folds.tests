@@ -6,6 +6,11 @@ test "the folds are the model's, once each" {
   expect classes.sorted() == model.distinct_folds(length)
 }
 
+test "the folds are in the order R, U, L, D" {
+  length = each(1..=9)
+  expect Catalog(length).folds.map(fold => fold.name()) == model.listed_folds(length)
+}
+
 test "a fold's name spells its points" {
   for fold in Catalog(each(1..=8)).folds {
     expect model.points_of(fold.name()) == fold.points.map(point => (point.x, point.y))

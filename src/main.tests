@@ -82,6 +82,15 @@ test "score shows the first few of many tied folds, or all of them" with scenari
   })
 }
 
+// RULLDL is shown, and RULLDD, which ties with it, isn't.
+test "the tied folds that score shows are the first in the listing" with scenarios {
+  with_tool(() => {
+    names =
+      run_command("score HHHHHHP").stdout.words().filter(word => word.starts_with("R")).join(" ")
+    expect names == "RRULLU RRULLL RUULDL RULURR RULURU RULLDL"
+  })
+}
+
 test "a bad sequence is refused" with scenarios {
   expect_refusal(
     "score {each("HPX", "HHHHHHHHHHHHHHH")}",

@@ -49,6 +49,19 @@ pub fn distinct_folds(beads: Int) -> List<Text> {
   walks(beads).filter(name => class_of(name) == name).sorted()
 }
 
+// Returns the folds as they're listed. `walks` is in the order R, U, L, D, and so the first of each
+// class starts to the right and makes its first turn upward.
+pub fn listed_folds(beads: Int) -> List<Text> {
+  var classes = Set<Text>(), names = List<Text>()
+  for name in walks(beads) {
+    if classes.add(class_of(name)) {
+      names.push(if name.is_empty() { "-" } else { name })
+    }
+  }
+
+  names
+}
+
 pub fn sequences(beads: Int) -> List<Text> {
   var all: List<Text> = [""]
   for _ in 0..beads {

@@ -40,6 +40,9 @@ pub fn best_folds(catalog: Catalog, sequence: Sequence) -> Best {
   claim result.folds.all_distinct(at => at)
   claim catalog.folds.is_empty() or result.folds.size >= 1
 
+  // They're in the catalog's order, since `score` only shows the first few.
+  claim result.folds.is_sorted()
+
   // A sequence is called stable just when one fold beats all the others.
   claim every at: Int { (result.shape() == at) == wins_alone(catalog, sequence, at) }
 
