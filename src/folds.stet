@@ -18,12 +18,53 @@ fn Fold.along(take points: List<Point>) -> Fold {
   Fold { contacts: find_contacts(points), points }
 }
 
+// The step that the letter stands for leads from one point to the other.
+pub spec fn is_step(letter: u8, from: Point, to: Point) -> Bool {
+  match letter {
+    'R' => to.x == from.x + 1 and to.y == from.y
+    'U' => to.x == from.x and to.y == from.y + 1
+    'L' => to.x == from.x - 1 and to.y == from.y
+    'D' => to.x == from.x and to.y == from.y - 1
+    else => false
+  }
+}
+
+// Following the letters from the first point visits each of the others in turn.
+pub spec fn spells(name: [u8], points: [Point]) -> Bool {
+  name.size == points.size - 1
+    and every i in 0..name.size { is_step(name[i], points[i], points[i + 1]) }
+}
+
 // Returns the fold's name, which has a letter for each step: Right, Up, Left or Down.
 pub fn Fold.name(self) -> Text {
+  claim if @points.size == 1 { result == "-" } else { spells(result, @points) }
+
   if @points.size == 1 { return "-" }
   var name = ""
-  for i in 1..@points.size { name.add(step_letter(@points[i - 1], @points[i])) }
+  for i in 1..@points.size {
+    invariant spells(name, @points[..i])
+
+    name.add(step_letter(@points[i - 1], @points[i]))
+  }
+
   name
+}
+
+// Folds that have the same name are the same fold, so no name is listed twice.
+pub proof fn name_identifies_fold(a: Fold, b: Fold) {
+  claim if a.name() == b.name() { a.points == b.points }
+
+  if a.name() == b.name() and a.points.size > 1 and b.points.size > 1 {
+    same_steps_visit_same_points(a.name(), a.points, b.points, a.points.size)
+  }
+}
+
+proof fn same_steps_visit_same_points(name: [u8], a: [Point], b: [Point], beads: Int) {
+  require spells(name, a) and spells(name, b) and a[0] == b[0] and 1 <= beads <= a.size
+
+  claim every i in 0..beads { a[i] == b[i] }
+
+  if beads > 1 { same_steps_visit_same_points(name, a, b, beads - 1) }
 }
 
 fn step_letter(from: Point, to: Point) -> Str {
