@@ -48,17 +48,38 @@ pub fn Sequence.mutated(self, bead: Int) -> Sequence {
   Sequence { beads }
 }
 
+// The letters are the sequence's, in capitals.
+pub spec fn is_written(letters: [u8], beads: [Bead]) -> Bool {
+  letters.size == beads.size and every i, bead in beads {
+    letters[i] == if bead is :sticky { 'H' } else { 'P' }
+  }
+}
+
 pub Sequence is Shown {
-  fn text(self) -> Text { @beads.map(bead => bead.letter).join("") }
+  fn text(self) -> Text {
+    claim is_written(result, @beads)
+
+    @beads.map(bead => bead.letter).join("")
+  }
 }
 
 pub Sequence is FromText {
   misfit = "has to be 1 to 14 letters, each H (sticky) or P (plain)"
 
   fn read(text: Str) -> Sequence? {
+    claim (result is not none)
+      == (1 <= text.size <= 14 and every letter in text.bytes { letter is 'H' | 'h' | 'P' | 'p' })
+    claim if result is some(sequence) {
+      is_written(text.bytes.map(letter => letter.upper_ascii()), sequence.beads)
+    }
+
     if not (1 <= text.size <= max_beads) { return none }
     var beads = List<Bead>()
-    for letter in text.bytes {
+    for at, letter in text.bytes {
+      invariant beads.size == at and every i in 0..at {
+        text[i].upper_ascii() == if beads[i] is :sticky { 'H' } else { 'P' }
+      }
+
       match letter {
         'H' | 'h' => beads.push(:sticky)
         'P' | 'p' => beads.push(:plain)
