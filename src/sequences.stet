@@ -12,12 +12,54 @@ pub data Sequence { beads: List<Bead> } where 1 <= beads.size <= max_beads
 
 // Returns every sequence of this length, in alphabetical order.
 pub fn Sequence.all(length: Length) -> List<Sequence> {
+  claim every sequence: Sequence { result.has(sequence) == (sequence.beads.size == length) }
+  claim result.all_distinct(sequence => sequence)
+
   var chains: List<List<Bead>> = [[]]
-  for _ in 0..length {
-    chains = chains.flat_map(beads => Bead.all.map(bead => beads + [bead]))
+  for size in 0..length {
+    invariant are_all_chains(chains, size)
+
+    chains = lengthen(chains, size)
   }
 
   chains.map(beads => Sequence { beads })
+}
+
+// The list has each way to choose this many beads, once.
+spec fn are_all_chains(chains: [List<Bead>], size: Int) -> Bool {
+  (every chain in chains { chain.size == size })
+    and chains.all_distinct(chain => chain)
+    and every chain: List<Bead> {
+      if chain.size == size { chains.has(chain) }
+    }
+}
+
+// Adds a bead to each chain, in both ways.
+fn lengthen(chains: [List<Bead>], size: Int) -> List<List<Bead>> {
+  proved require size >= 0 and are_all_chains(chains, size)
+
+  claim are_all_chains(result, size + 1)
+
+  var longer = List<List<Bead>>()
+  for at, chain in chains {
+    invariant every made in longer { made.size == size + 1 and chains[..at].has(made[..size]) }
+    invariant longer.all_distinct(made => made)
+    invariant every wanted: List<Bead> {
+      if wanted.size == size + 1 and chains[..at].has(wanted[..size]) { longer.has(wanted) }
+    }
+
+    prove every made in longer { made[..size] != chain }
+    prove every wanted: List<Bead> {
+      if wanted.size == size + 1 and wanted[..size] == chain {
+        wanted == chain + [Bead.sticky] or wanted == chain + [Bead.plain]
+      }
+    }
+
+    longer.push(chain + [Bead.sticky])
+    longer.push(chain + [Bead.plain])
+  }
+
+  longer
 }
 
 pub fn Sequence.length(self) -> Length { @beads.size }
