@@ -4,6 +4,9 @@ import ./sequences { Sequence }
 
 // Counts the contacts whose beads are both sticky.
 pub fn score(fold: Fold, sequence: Sequence) -> Int {
+  require sequence.beads.size == fold.points.size
+
+  claim never panics
   claim result == fold.contacts.count(
     contact => sequence.beads[contact.earlier] == :sticky
       and sequence.beads[contact.later] == :sticky
@@ -14,10 +17,12 @@ pub fn score(fold: Fold, sequence: Sequence) -> Int {
 
 // The fold at this place in the catalog scores more than every other.
 pub spec fn wins_alone(catalog: Catalog, sequence: Sequence, winner: Int) -> Bool {
-  0 <= winner < catalog.folds.size and every other in 0..catalog.folds.size {
-    other == winner
-      or score(catalog.folds[other], sequence) < score(catalog.folds[winner], sequence)
-  }
+  sequence.beads.size == catalog.length
+    and 0 <= winner < catalog.folds.size
+    and every other in 0..catalog.folds.size {
+      other == winner
+        or score(catalog.folds[other], sequence) < score(catalog.folds[winner], sequence)
+    }
 }
 
 pub spec fn is_stable(catalog: Catalog, sequence: Sequence) -> Bool {

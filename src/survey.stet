@@ -3,7 +3,7 @@
 import ./folds { Catalog }
 import ./scoring { shape_of, wins_alone }
 import ./sequences { Sequence }
-import ./ties
+import ./ties { TieFinder }
 
 // A shape, and the sequences that are stable in it.
 pub data Family { shape: Int, members: List<Sequence> }
@@ -14,7 +14,7 @@ pub fn families(catalog: Catalog) -> List<Family> {
     every sequence in family.members { wins_alone(catalog, sequence, family.shape) }
   }
 
-  ties = ties.TieFinder(catalog)
+  ties = TieFinder(catalog)
   var found = List<Family>()
   for sequence in Sequence.all(catalog.length) {
     if ties.has_tie(sequence) { continue }
