@@ -25,7 +25,8 @@
 - A sequence may be typed in either case, and is printed in capitals.
 - A single bead's fold has no steps, and is named `-`.
 - Folds are listed by their steps, in the order R, U, L, D. `stable` puts the shape with the most
-  sequences first, and lists each shape's sequences alphabetically.
+  sequences first, breaks ties by the order of the folds, and lists each shape's sequences
+  alphabetically.
 - `mutate` accepts a sequence that isn't stable, and says which changes make it stable.
 - Of several shortest paths, the one that changes the lowest-numbered bead first is shown.
 - Drawings are set side by side within 80 columns. They only mark the contacts that score, so

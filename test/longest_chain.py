@@ -1,62 +1,10 @@
 #!/usr/bin/env python3
 """Runs each command of the built program on 14 beads, and compares it with a separate solver."""
 import collections
-import os
-import subprocess
+
+from solver import STEPS, find_folds, find_shapes, mutants, run
 
 BEADS = 14
-STEPS = {"R": 1, "U": 1j, "L": -1, "D": -1j}
-
-
-def run(*arguments):
-    command = [os.environ["PROGRAM"], *arguments]
-    return subprocess.run(command, check=True, capture_output=True, encoding="utf-8").stdout
-
-
-def walks(name, points, contacts):
-    """Yields the name and the contacts of each way to finish a walk."""
-    if len(points) == BEADS:
-        yield name, contacts
-        return
-    for letter, step in STEPS.items():
-        point = points[-1] + step
-        if point not in points:
-            new = [(i, len(points)) for i, p in enumerate(points[:-1]) if abs(p - point) == 1]
-            yield from walks(name + letter, points + [point], contacts + tuple(new))
-
-
-def find_shapes(folds):
-    """Maps each stable sequence to its fold. A number holds a set of sequences, a bit for each."""
-    sequences = [f"{n:0{BEADS}b}".translate(str.maketrans("10", "HP")) for n in range(2**BEADS)]
-    sticky = [sum(1 << n for n, s in enumerate(sequences) if s[i] == "H") for i in range(BEADS)]
-
-    def levels(contacts):
-        """Item k holds the sequences that score k or more."""
-        at_least = [2 ** len(sequences) - 1] + [0] * len(contacts)
-        for i, j in contacts:
-            for k in range(len(contacts), 0, -1):
-                at_least[k] |= at_least[k - 1] & sticky[i] & sticky[j]
-        return at_least
-
-    once, twice = [0] * BEADS, [0] * BEADS
-    for contacts in folds.values():
-        for k, reached in enumerate(levels(contacts)):
-            twice[k] |= once[k] & reached
-            once[k] |= reached
-
-    # A fold wins alone if it reaches a score that no other fold does.
-    return {
-        sequences[n]: name
-        for name, contacts in folds.items()
-        for k, reached in enumerate(levels(contacts))
-        if (alone := reached & ~twice[k])
-        for n in range(len(sequences))
-        if alone >> n & 1
-    }
-
-
-def mutants(sequence):
-    return [sequence[:i] + "HP"[bead == "H"] + sequence[i + 1 :] for i, bead in enumerate(sequence)]
 
 
 def is_sequence(word):
@@ -67,10 +15,8 @@ def is_fold(word):
     return len(word) == BEADS - 1 and set(word) <= set(STEPS)
 
 
-# Fixing the first step removes the rotations, and of each pair of mirror images, one is kept.
-MIRROR = str.maketrans("UD", "DU")
-folds = {name: c for name, c in walks("R", [0, 1], ()) if name >= name.translate(MIRROR)}
-shapes = find_shapes(folds)
+folds = find_folds(BEADS)
+shapes = find_shapes(BEADS, folds)
 assert (len(folds), len(shapes), len(set(shapes.values()))) == (110188, 386, 130)
 
 for command in ["folds 14", "folds 14 --draw", f"score {'P' * BEADS} --all"]:

@@ -1,0 +1,32 @@
+#!/usr/bin/env python3
+"""Compares all that `folds` and `stable` print with the solver, at every length."""
+from solver import find_folds, find_shapes, noun, run
+
+
+def check_folds(beads, folds):
+    heading = f"A chain of {noun(beads, 'bead')} has {noun(len(folds), 'distinct fold')}.\n\n"
+    assert run("folds", str(beads)) == heading + "".join(f"{name}\n" for name in folds), beads
+
+
+def check_stable(beads, folds):
+    shapes = find_shapes(beads, folds)
+    chain = f"A chain of {noun(beads, 'bead')}"
+    if not shapes:
+        assert run("stable", str(beads)) == f"{chain} has no stable sequences.\n", beads
+        return
+
+    # The largest family is first, and those of one size are in the order of their folds.
+    stable_folds = set(shapes.values())
+    names = [name for name in folds if name in stable_folds]
+    families = [(name, sorted(s for s in shapes if shapes[s] == name)) for name in names]
+    families.sort(key=lambda family: -len(family[1]))
+
+    heading = f"{chain} has {noun(len(shapes), 'stable sequence')}, in {noun(len(names), 'shape')}.\n"
+    listing = "".join("\n" + "".join(f"{s}  {name}\n" for s in members) for name, members in families)
+    assert run("stable", str(beads)) == heading + listing, beads
+
+
+for beads in range(1, 15):
+    folds = find_folds(beads)
+    check_folds(beads, folds)
+    check_stable(beads, folds)
