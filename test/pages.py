@@ -1,0 +1,51 @@
+"""Checks a page of output against the text and the drawings that it should have."""
+import re
+
+from solver import STEPS, run
+
+LEGEND = "\n● sticky (H)   ○ plain (P)   ── bond   ·· contact\n"
+
+
+def picture(name, sequence):
+    """Returns the lines of a drawing, by looking to the right of each bead and below it."""
+    points = [0j]
+    for letter in name.strip("-"):
+        points.append(points[-1] + STEPS[letter])
+    beads = {(int(point.real), int(point.imag)): i for i, point in enumerate(points)}
+
+    def link(bead, other, bond, contact):
+        if other is None:
+            return " "
+        if abs(bead - other) == 1:
+            return bond
+        return contact if sequence[bead] == sequence[other] == "H" else " "
+
+    left, top = min(x for x, _ in beads), max(y for _, y in beads)
+    lines = [""] * (2 * (top - min(y for _, y in beads)) + 2)
+    for (x, y), i in sorted(beads.items()):
+        row, column = 2 * (top - y), 5 * (x - left)
+        label = f"{'●' if sequence[i] == 'H' else '○'}{i + 1}"
+        lines[row] = lines[row].ljust(column) + label.ljust(5, link(i, beads.get((x + 1, y)), "─", "·"))
+        lines[row + 1] = lines[row + 1].ljust(column) + link(i, beads.get((x, y - 1)), "│", ":")
+    return [line.rstrip() for line in lines[:-1]]
+
+
+def read_panels(gallery):
+    """Cuts a gallery into panels, at the columns where their captions start."""
+    for row in gallery.split("\n\n"):
+        lines = row.splitlines()
+        assert all(len(line) <= 80 for line in lines), row
+        starts = [0] + [gap.end() for gap in re.finditer(" {4,}", lines[0])]
+        for start, end in zip(starts, starts[1:] + [None]):
+            yield "\n".join(line[start:end].rstrip() for line in lines).rstrip().split("\n")
+
+
+def check_page(command, before, panels, after=LEGEND):
+    page = run(*command.split())
+    assert page.startswith(before), f"{command} should start with\n{before}\nbut prints\n{page[:3000]}"
+    assert page.endswith(after), f"{command} should end with\n{after}\nbut prints\n{page[-3000:]}"
+
+    drawn = list(read_panels(page[len(before) : len(page) - len(after)]))
+    for actual, expected in zip(drawn, panels):
+        assert actual == expected, "\n".join([f"{command} should draw", *expected, "but draws", *actual])
+    assert len(drawn) == len(panels), f"{command} has {len(drawn)} drawings, and not {len(panels)}"
