@@ -1,0 +1,100 @@
+#!/usr/bin/env python3
+"""Compares all that `score` and `mutate` print with the solver.
+
+It tries every sequence of up to 8 beads, and some of each longer length.
+"""
+import collections
+import functools
+import itertools
+
+from pages import LEGEND, check_page, picture
+from solver import find_folds, mutants, noun, run
+
+# Each longer length has a stable sequence, and one that a single change makes stable.
+LONGER = """
+    HHHPHPPHP       HHPHHPPHP
+    HPPHPPHPPH      HHHHPPHPPH
+    HHHPHPHPPHP     HHHHPHHPHPH
+    HPPHPPPPHPPH    HHHPHPHHHPPH
+    HHPHPPHPHPPHP   HPPHPHPHPHPPH
+    HPPHPHPPHPHPPH  HHHPPHPPHPPPHH
+""".split()
+
+EFFECTS = {
+    "keeps the shape": "keep the shape",
+    "changes the shape": "change the shape",
+    "loses stability": "lose stability",
+    "becomes stable": "become stable",
+    "stays unstable": "stay unstable",
+}
+
+folds_of = functools.cache(find_folds)
+
+
+@functools.cache
+def best(sequence):
+    """Returns the highest score, and the names of the folds that reach it."""
+    folds = folds_of(len(sequence))
+    sticky = set(itertools.combinations([i for i, bead in enumerate(sequence) if bead == "H"], 2))
+    scores = [len(sticky.intersection(contacts)) for contacts in folds.values()]
+    most = max(scores)
+    return most, [name for name, score in zip(folds, scores) if score == most]
+
+
+def shape(sequence):
+    _, names = best(sequence)
+    return names[0] if len(names) == 1 else None
+
+
+def verdict(sequence):
+    most, names = best(sequence)
+    if shape(sequence):
+        return f"{sequence} is stable: it has one best fold, with {noun(most, 'contact')}.\n\n"
+    return f"{sequence} isn't stable: {len(names):,} folds tie for best, with {noun(most, 'contact')}.\n\n"
+
+
+def stable_panel(sequence):
+    return [sequence, shape(sequence), *picture(shape(sequence), sequence)]
+
+
+def check_score(sequence):
+    panels = [[name, *picture(name, sequence)] for name in best(sequence)[1]]
+    note = "\nThose are the first 6. Add --all to see the rest.\n" if len(panels) > 6 else ""
+    check_page(f"score {sequence}", verdict(sequence), panels[:6], LEGEND + note)
+    check_page(f"score {sequence} --all", verdict(sequence), panels)
+
+
+def effect(before, after):
+    if not before:
+        return "becomes stable" if after else "stays unstable"
+    if not after:
+        return "loses stability"
+    return "keeps the shape" if before == after else "changes the shape"
+
+
+def check_mutate(sequence):
+    width = max(len(sequence), len("Mutant"))
+    text = verdict(sequence) + f"Bead  Change  {'Mutant':{width}}  Contacts  Best folds  Effect\n"
+    panels = [["Original", *stable_panel(sequence)]] if shape(sequence) else []
+    counts = collections.Counter()
+    for i, mutant in enumerate(mutants(sequence)):
+        most, names = best(mutant)
+        words = effect(shape(sequence), shape(mutant))
+        counts[words] += 1
+        text += f"{i + 1:4}  {sequence[i]} → {mutant[i]}   {mutant:{width}}"
+        text += f"  {most:8}  {len(names):10,}  {words}\n"
+        if shape(mutant) not in (None, shape(sequence)):
+            panels.append([f"Bead {i + 1} changed", *stable_panel(mutant)])
+
+    totals = [noun(counts[one], one, many) for one, many in EFFECTS.items() if counts[one]]
+    text += f"\nOf {noun(len(sequence), 'change')}: {', '.join(totals)}.\n"
+    if panels:
+        check_page(f"mutate {sequence}", text + "\n", panels)
+    else:
+        assert run("mutate", sequence) == text, sequence
+
+
+SHORT = ["".join(beads) for size in range(1, 9) for beads in itertools.product("HP", repeat=size)]
+for sequence in SHORT + LONGER:
+    check_score(sequence)
+    check_mutate(sequence)
