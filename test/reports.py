@@ -1,5 +1,5 @@
 #!/usr/bin/env python3
-"""Compares all that `score` and `mutate` print with the solver.
+"""Compares all that `score`, `mutate` and `paths` print with the solver.
 
 It tries every sequence of up to 8 beads, and some of each longer length.
 """
@@ -94,7 +94,59 @@ def check_mutate(sequence):
         assert run("mutate", sequence) == text, sequence
 
 
+def shortest_paths(start):
+    """Of several shortest paths, this keeps the one that changes the lowest-numbered bead first."""
+    paths, frontier = {start: []}, [start]
+    while frontier:
+        steps = [
+            (paths[sequence] + [(bead, mutant)], mutant)
+            for sequence in frontier
+            for bead, mutant in enumerate(mutants(sequence))
+            if mutant not in paths and shape(mutant) == shape(start)
+        ]
+        for path, mutant in sorted(steps):
+            paths.setdefault(mutant, path)
+        frontier = {mutant for _, mutant in steps}
+    return paths
+
+
+def step_line(bead, mutant):
+    return f"{mutant}  bead {bead + 1}: {'P → H' if mutant[bead] == 'H' else 'H → P'}\n"
+
+
+def tree(paths):
+    """Each line has a bar at a depth just when a later line branches off there."""
+    text, paths = "", sorted(path for path in paths if path)
+    for at, path in enumerate(paths):
+        for depth in range(len(path)):
+            has_later = any(p[:depth] == path[:depth] and p[depth] != path[depth] for p in paths[at:])
+            if depth < len(path) - 1:
+                text += "│  " if has_later else "   "
+            else:
+                text += "├─ " if has_later else "└─ "
+        text += step_line(*path[-1])
+    return text
+
+
+def check_paths(start):
+    paths = shortest_paths(start)
+    if len(paths) == 1:
+        text = f"No single-bead change of {start} keeps its shape.\n"
+    else:
+        text = f"{start} can reach {noun(len(paths) - 1, 'other sequence')} without changing shape.\n"
+        text += f"\n{start}\n{tree(paths.values())}"
+    check_page(f"paths {start}", text + "\n", [stable_panel(start)])
+
+    for goal, path in paths.items():
+        text = f"{start} reaches {goal} in {noun(len(path), 'step')}, without changing shape.\n"
+        text += f"\n{start}\n" + "".join(step_line(*step) for step in path)
+        panels = [stable_panel(start)] + [stable_panel(mutant) for _, mutant in path]
+        check_page(f"paths {start} {goal}", text + "\n", panels)
+
+
 SHORT = ["".join(beads) for size in range(1, 9) for beads in itertools.product("HP", repeat=size)]
 for sequence in SHORT + LONGER:
     check_score(sequence)
     check_mutate(sequence)
+    if shape(sequence):
+        check_paths(sequence)
