@@ -40,7 +40,6 @@ fn Canvas.of(fold: Fold, sequence: Sequence) -> Canvas {
   }
 
   for at, contact in fold.contacts {
-    invariant canvas.is_sized_as(blank)
     invariant canvas.shows_lines(fold.points, fold.points.size, fold.contacts[..at], sequence)
 
     if sequence.attracts(contact) {

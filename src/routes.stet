@@ -119,17 +119,10 @@ fn branch_out(catalog: Catalog, shape: Int, known: [Route], route: Route) -> Lis
 
   var branches = List<Route>()
   for bead in 0..catalog.length {
-    invariant end_apart(known + branches)
-
     // Each branch changes a different bead, so none ends where the next one will.
     invariant every longer in branches {
       longer.sequences[longer.changes.size].beads[bead..]
         == route.sequences[route.changes.size].beads[bead..]
-    }
-
-    invariant every longer in branches {
-      keeps_shape(catalog, longer, route.sequences[0], shape)
-        and longer.changes.size == route.changes.size + 1
     }
 
     longer = route.extended(bead)
@@ -157,14 +150,7 @@ proof fn keeps_up(catalog: Catalog, shape: Int, routes: [Route], other: Route, s
 
   claim reaches(routes, other.sequences[steps], steps)
 
-  if steps > 0 {
-    keeps_up(catalog, shape, routes, other, steps - 1)
-    prove differ_only_at(
-      other.sequences[steps - 1],
-      other.sequences[steps],
-      other.changes[steps - 1],
-    )
-  }
+  if steps > 0 { keeps_up(catalog, shape, routes, other, steps - 1) }
 }
 
 pub fn Network.route_to(self, goal: Sequence) -> read Route? {

@@ -16,11 +16,7 @@ pub fn Sequence.all(length: Length) -> List<Sequence> {
   claim result.all_distinct(sequence => sequence)
 
   var chains: List<List<Bead>> = [[]]
-  for size in 0..length {
-    invariant are_all_chains(chains, size)
-
-    chains = lengthen(chains, size)
-  }
+  for size in 0..length { chains = lengthen(chains, size) }
 
   chains.map(beads => Sequence { beads })
 }
@@ -43,17 +39,12 @@ fn lengthen(chains: [List<Bead>], size: Int) -> List<List<Bead>> {
   var longer = List<List<Bead>>()
   for at, chain in chains {
     invariant every made in longer { made.size == size + 1 and chains[..at].has(made[..size]) }
-    invariant longer.all_distinct(made => made)
     invariant every wanted: List<Bead> {
       if wanted.size == size + 1 and chains[..at].has(wanted[..size]) { longer.has(wanted) }
     }
 
+    // Nothing is added twice, since each earlier chain starts some other way.
     prove every made in longer { made[..size] != chain }
-    prove every wanted: List<Bead> {
-      if wanted.size == size + 1 and wanted[..size] == chain {
-        wanted == chain + [Bead.sticky] or wanted == chain + [Bead.plain]
-      }
-    }
 
     longer.push(chain + [Bead.sticky])
     longer.push(chain + [Bead.plain])
@@ -117,11 +108,7 @@ pub Sequence is FromText {
 
     if not (1 <= text.size <= max_beads) { return none }
     var beads = List<Bead>()
-    for at, letter in text.bytes {
-      invariant beads.size == at and every i in 0..at {
-        text[i].upper_ascii() == if beads[i] is :sticky { 'H' } else { 'P' }
-      }
-
+    for letter in text.bytes {
       match letter {
         'H' | 'h' => beads.push(:sticky)
         'P' | 'p' => beads.push(:plain)

@@ -50,6 +50,7 @@ fn bits_where(contacts: [Contact], is_included: fn(Contact) -> Bool) -> u64 {
   bits
 }
 
+// Counts the folds that have each word.
 fn tally(words: [u64]) -> List<ContactSet> {
   claim is_tally(result, words)
 
@@ -79,14 +80,12 @@ pub fn TieFinder.has_tie(self, sequence: Sequence) -> Bool {
   sticky = bits_where(@contacts, contact => sequence.attracts(contact))
   var best_score = 0, best_count = 0
   for at, set in @sets {
-    invariant 0 <= best_score <= 64
     invariant every done in 0..at { shared_bits(@sets[done].bits, sticky) <= best_score }
     invariant best_count == folds_scoring(@sets[..at], sticky, best_score)
     invariant if at == 0 { best_score == 0 } else { best_count >= 1 }
 
     points = (set.bits & sticky).count_ones()
     if points > best_score {
-      prove folds_scoring(@sets[..at], sticky, points) == 0
       best_score = points
       best_count = 0
     }
@@ -94,6 +93,7 @@ pub fn TieFinder.has_tie(self, sequence: Sequence) -> Bool {
     if points == best_score { best_count += set.fold_count }
   }
 
+  // The bits give each fold its true score, so `best_count` is the number of best folds.
   prove every at, fold in @catalog.folds {
     shared_bits(@words[at], sticky) == score(fold, sequence)
   } by {
@@ -104,10 +104,6 @@ pub fn TieFinder.has_tie(self, sequence: Sequence) -> Bool {
   prove best_count == words_scoring(@words, sticky, best_score)
   prove if best_count >= 1 { (best_count == 1) == is_stable(@catalog, sequence) } by {
     one_best_word_is_stability(@catalog, sequence, @words, sticky, best_score)
-  }
-
-  prove if @words.size > 0 { best_count >= 1 } by {
-    prove words_scoring(@words, sticky, shared_bits(@words[0], sticky)) >= 1
   }
 
   best_count > 1

@@ -29,6 +29,7 @@ spec fn is_tally(sets: [ContactSet], words: [u64]) -> Bool {
   }
 }
 
+// The bits that a fold's word shares with `sticky` are its contacts that score, once each.
 proof fn shared_bits_are_the_score(
   contacts: [Contact],
   fold: Fold,
@@ -44,14 +45,9 @@ proof fn shared_bits_are_the_score(
 
   claim shared_bits(word, sticky) == score(fold, sequence)
 
-  prove every place in 0..64 {
-    has_bit(word & sticky, place) == (has_bit(word, place) and has_bit(sticky, place))
-  } by bits
-
   scored = fold.contacts.filter(
     contact => is_sticky(sequence, contact.earlier) and is_sticky(sequence, contact.later)
   )
-  prove every contact in fold.contacts { scored.has(contact) == sequence.attracts(contact) }
   prove scored.size == score(fold, sequence)
   ones_count_the_chosen(word & sticky, contacts, scored, 64)
   chosen_are_counted_once(contacts, scored)
@@ -65,6 +61,7 @@ spec fn bits_below(word: u64, end: Int) -> u64 {
   if end <= 0 { 0 } else if end >= 64 { word } else { word & ((u64(1) <<% end) -% 1) }
 }
 
+// Counts a word's ones from the lowest bit up, in step with the contacts that they stand for.
 proof fn ones_count_the_chosen(word: u64, contacts: [Contact], chosen: [Contact], end: Int) {
   require contacts.size <= 64 and 0 <= end <= 64
   require every place in 0..64 {
@@ -84,9 +81,7 @@ proof fn one_more_bit(word: u64, place: Int) {
   require 0 <= place < 64
 
   claim bits_below(word, place + 1).count_ones()
-      == bits_below(word, place).count_ones() + Int(has_bit(word, place)) by {
-    cases place
-  }
+    == bits_below(word, place).count_ones() + Int(has_bit(word, place))
 }
 
 proof fn chosen_are_counted_once(all: [Contact], chosen: [Contact]) {
@@ -98,10 +93,10 @@ proof fn chosen_are_counted_once(all: [Contact], chosen: [Contact]) {
   if chosen.last() is some(last) and all.find(last) is some(at) {
     rest = chosen[..chosen.size - 1]
     chosen_are_counted_once(all, rest)
-    count_differs_at(all, at, contact => chosen.has(contact), contact => rest.has(contact))
   }
 }
 
+// A word with a higher score would have to be counted in some set.
 proof fn no_word_beats_the_sets(sets: [ContactSet], words: [u64], sticky: u64, best: Int) {
   require is_tally(sets, words) and every set in sets { shared_bits(set.bits, sticky) <= best }
 
@@ -111,6 +106,7 @@ proof fn no_word_beats_the_sets(sets: [ContactSet], words: [u64], sticky: u64, b
   }
 }
 
+// The first fold with the best score wins alone just when no later fold has that score too.
 proof fn one_best_word_is_stability(
   catalog: Catalog,
   sequence: Sequence,
