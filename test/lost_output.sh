@@ -18,3 +18,8 @@ for beads in 4 14; do
   test $code = 3
   test "$(cat errors)" = 'chains: the output is incomplete: "standard output": the disk is full'
 done
+
+code=0
+"$PROGRAM" --help > /dev/full 2> errors || code=$?
+test $code = 3
+test "$(cat errors)" = 'chains: the output is incomplete: "standard output": the disk is full'
