@@ -42,6 +42,10 @@ fn run(command: Command) -> Text {
 }
 
 fn main() -> u8 {
+  // Everything is printed by the call that notices lost output, and 0 means that it succeeded.
+  claim never uses Console except [io.with_stdout]
+  claim if result == 0 { io.with_stdout returned _ }
+
   command = cli.read<Command>("chains") catch e { return cli.report(e) }
   output = run(command) catch e {
     return match e {
