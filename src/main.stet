@@ -24,7 +24,13 @@ data ScoreOptions {
 
 Command is cli.Cli
 
-fn run(command: Command) -> Text {
+// Returns what to print for a command line, which may be the help.
+fn run(words: [Str]) -> Text {
+  command = cli.parse<Command>("chains", words) catch e {
+    if e.reason is not :help { fail e }
+    return e.help.map(line => "{line}\n").join("")
+  }
+
   match command {
     :folds(length, options) => report.fold_list(Catalog(length), options.draw)
     :stable(length, options) => report.stable_list(Catalog(length), options.draw)
@@ -46,10 +52,9 @@ fn main() -> u8 {
   claim never uses Console except [io.with_stdout]
   claim if result == 0 { io.with_stdout returned _ }
 
-  command = cli.read<Command>("chains") catch e { return cli.report(e) }
-  output = run(command) catch e {
+  output = run(Env.args().map(word => word[..])) catch e {
     return match e {
-      cli.Error(problem) => cli.report(problem)
+      cli.Error(problem) => io.report(2, "chains: {problem} (see --help)")
       report.NoPath(no_path) => io.report(1, "chains: {system.unquoted_line(no_path.reason)}")
     }
   }

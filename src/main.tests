@@ -16,6 +16,33 @@ fn expect_refusal(arguments: Str, exit_code: u8, message: Str) {
   })
 }
 
+test "the help lists the commands" with scenarios {
+  expect_output(each("--help", "-h", "help"), """
+    usage: chains COMMAND
+    Folds chains of up to 14 beads on a square grid. In a sequence, H is sticky and P is plain.
+      folds BEADS      list the distinct folds of a chain
+      stable BEADS     list the stable sequences, by shape
+      score SEQUENCE   draw a sequence's best folds
+      mutate SEQUENCE  try every single-bead change
+      paths FROM [TO]  trace the mutations that keep a stable sequence's shape
+      -h, --help
+    """)
+}
+
+test "a command has help of its own" with scenarios {
+  expect_output(each("score --help", "help score"), """
+    usage: chains score [options] SEQUENCE
+    draw a sequence's best folds
+      --all  show every best fold, however many tie
+      -h, --help
+    """)
+}
+
+test "a command that's missing or unknown is refused" with scenarios {
+  expect_refusal("", 2, "a command is needed (see --help)")
+  expect_refusal("scor H", 2, "unknown command scor. Did you mean score? (see --help)")
+}
+
 test "folds lists each fold by its steps" with scenarios {
   expect_output(
     "folds 4",
@@ -319,7 +346,7 @@ test "some lengths have no stable sequences" with scenarios {
 }
 
 test "the exit code is 3 if the output can't be written" {
-  command = each("folds 4", "stable 4", "score HPPH", "mutate HPPH", "paths HPPH")
+  command = each("folds 4", "stable 4", "score HPPH", "mutate HPPH", "paths HPPH", "--help")
   env = FakeEnv { arguments: command.words().map(word => copy word) }
   with Env = env, Stdout, Console = FakeStdout { lost: true }, Log = FakeLog.new() {
     expect main() == 3
