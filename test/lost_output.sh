@@ -23,3 +23,7 @@ code=0
 "$PROGRAM" --help > /dev/full 2> errors || code=$?
 test $code = 3
 test "$(cat errors)" = 'chains: the output is incomplete: "standard output": the disk is full'
+
+{ trap '' PIPE; "$PROGRAM" folds 14 2> errors || echo $? > code; } | head -n 1
+test "$(cat code)" = 141
+test ! -s errors
