@@ -60,6 +60,8 @@ fn main() -> u8 {
   }
 
   io.with_stdout(add => add(output)) catch e {
+    // The reader has stopped, and SIGPIPE is ignored, so end as a shell would report that signal.
+    if e.reason is :closed { return 141 }
     return io.report(3, "chains: the output is incomplete: {e}")
   }
 
