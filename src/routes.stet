@@ -70,6 +70,11 @@ pub fn explore(catalog: Catalog, start: Sequence) -> Network? {
   // Each sequence has just one route, so the one that's shown is that shortest one.
   claim if result is some(network) { end_apart(network.routes) }
 
+  // The first route has no steps, so a tree of the routes can grow from it.
+  claim if result is some(network) {
+    network.routes.size >= 1 and network.routes[0].changes.is_empty()
+  }
+
   shape = try shape_of(catalog, start)
   var routes: List<Route> = [Route { sequences: [start], changes: [] }]
   var next = 0
