@@ -4,7 +4,7 @@ import ./drawing { Panel }
 import ./folds { Catalog, Fold }
 import ./mutations { Effect, Mutation }
 import ./routes { Route }
-import ./scoring { Best }
+import ./scoring { Best, is_stable }
 import ./sequences { Bead, Sequence }
 import ./survey
 
@@ -58,7 +58,16 @@ fn family_panel(fold: Fold, members: [Sequence]) -> Panel {
   }
 }
 
+// The page opens with the sequence, and then says whether it's stable.
+spec fn gives_verdict(page: [u8], sequence: Sequence, stable: Bool) -> Bool {
+  page.starts_with(
+    sequence.text().bytes + if stable { " is stable:".bytes } else { " isn't stable:".bytes }
+  )
+}
+
 fn verdict(sequence: Sequence, best: Best) -> Text {
+  claim gives_verdict(result, sequence, best.shape() is not none)
+
   contacts = best.score.with_noun("contact")
   if best.shape() is not none {
     return "{sequence} is stable: it has one best fold, with {contacts}."
@@ -68,6 +77,8 @@ fn verdict(sequence: Sequence, best: Best) -> Text {
 }
 
 pub fn score(catalog: Catalog, sequence: Sequence, shows_all: Bool) -> Text {
+  claim gives_verdict(result, sequence, is_stable(catalog, sequence))
+
   best = scoring.best_folds(catalog, sequence)
   var out = "{verdict(sequence, best)}\n\n"
   shown = if shows_all { best.folds[..] } else { best.folds.first_items(best_folds_shown) }
@@ -81,6 +92,8 @@ pub fn score(catalog: Catalog, sequence: Sequence, shows_all: Bool) -> Text {
 }
 
 pub fn mutation_scan(catalog: Catalog, sequence: Sequence) -> Text {
+  claim gives_verdict(result, sequence, is_stable(catalog, sequence))
+
   best = scoring.best_folds(catalog, sequence)
   scan = mutations.try_all(catalog, sequence)
   var out = "{verdict(sequence, best)}\n\n{mutation_table(sequence, scan)}\n{effect_totals(scan)}\n"
