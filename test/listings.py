@@ -16,7 +16,8 @@ def check_stable(beads, folds):
     shapes = find_shapes(beads, folds)
     chain = f"A chain of {noun(beads, 'bead')}"
     if not shapes:
-        assert run("stable", str(beads)) == f"{chain} has no stable sequences.\n", beads
+        for options in [], ["--draw"]:
+            assert run("stable", str(beads), *options) == f"{chain} has no stable sequences.\n", beads
         return
 
     # The largest family is first, and those of one size are in the order of their folds.

@@ -28,17 +28,25 @@ EFFECTS = {
     "stays unstable": "stay unstable",
 }
 
-folds_of = functools.cache(find_folds)
+
+@functools.cache
+def folds_by_contacts(beads):
+    """Folds with the same contacts score alike. Each is kept with its place in the listing."""
+    groups = collections.defaultdict(list)
+    for at, (name, contacts) in enumerate(find_folds(beads).items()):
+        groups[frozenset(contacts)].append((at, name))
+    return groups
 
 
 @functools.cache
 def best(sequence):
     """Returns the highest score, and the names of the folds that reach it."""
-    folds = folds_of(len(sequence))
+    groups = folds_by_contacts(len(sequence))
     sticky = set(itertools.combinations([i for i, bead in enumerate(sequence) if bead == "H"], 2))
-    scores = [len(sticky.intersection(contacts)) for contacts in folds.values()]
+    scores = [len(sticky & contacts) for contacts in groups]
     most = max(scores)
-    return most, [name for name, score in zip(folds, scores) if score == most]
+    tied = [fold for group, score in zip(groups.values(), scores) if score == most for fold in group]
+    return most, [name for _, name in sorted(tied)]
 
 
 def shape(sequence):
@@ -57,11 +65,18 @@ def stable_panel(sequence):
     return [sequence, shape(sequence), *picture(shape(sequence), sequence)]
 
 
+def score_panels(sequence, names):
+    return [[name, *picture(name, sequence)] for name in names]
+
+
 def check_score(sequence):
-    panels = [[name, *picture(name, sequence)] for name in best(sequence)[1]]
-    note = "\nThose are the first 6. Add --all to see the rest.\n" if len(panels) > 6 else ""
-    check_page(f"score {sequence}", verdict(sequence), panels[:6], LEGEND + note)
-    check_page(f"score {sequence} --all", verdict(sequence), panels)
+    _, names = best(sequence)
+    note = "\nThose are the first 6. Add --all to see the rest.\n" if len(names) > 6 else ""
+    check_page(f"score {sequence}", verdict(sequence), score_panels(sequence, names[:6]), LEGEND + note)
+
+
+def check_score_all(sequence):
+    check_page(f"score {sequence} --all", verdict(sequence), score_panels(sequence, best(sequence)[1]))
 
 
 def effect(before, after):
@@ -144,9 +159,14 @@ def check_paths(start):
         check_page(f"paths {start} {goal}", text + "\n", panels)
 
 
-SHORT = ["".join(beads) for size in range(1, 9) for beads in itertools.product("HP", repeat=size)]
-for sequence in SHORT + LONGER:
-    check_score(sequence)
-    check_mutate(sequence)
-    if shape(sequence):
-        check_paths(sequence)
+def sequences(sizes):
+    return ["".join(beads) for size in sizes for beads in itertools.product("HP", repeat=size)]
+
+
+if __name__ == "__main__":
+    for sequence in sequences(range(1, 9)) + LONGER:
+        check_score(sequence)
+        check_score_all(sequence)
+        check_mutate(sequence)
+        if shape(sequence):
+            check_paths(sequence)
