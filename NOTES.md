@@ -3,13 +3,16 @@
 ## Open questions
 - **Is a fold that's read from its other end the same fold?** SPEC.md only merges rotated and
   mirrored folds, so it's a different one here. Bead 1 is always bead 1, as in a real protein. A
-  sequence that reads the same both ways can therefore tie with its own fold run backwards, and
-  then it isn't stable.
+  sequence can therefore tie with its own fold run backwards, even if it doesn't read the same both
+  ways, and then it isn't stable. `HHHPPHPH` is one. If the two counted once, 25 more sequences
+  would be stable, beside the 754 that are now.
 - **Is a chain of one or two beads stable?** It has just one fold, and so exactly one best fold,
-  though with no contacts. It's called stable.
+  though with no contacts. It's called stable. Asking for a contact as well would only change
+  those six sequences.
 - **What's the shape of a sequence with several best folds?** It has none. So a mutation keeps a
   shape only if the mutant is stable in that same fold, and a tie that includes the old fold doesn't
-  count. A path never passes through such a sequence.
+  count. A path never passes through such a sequence. If such a tie did count, 7,090 of the 8,257
+  changes that now lose stability would keep the shape, as `HHHH` to `PHHH` would.
 
 ## Rules that must always hold
 1. No two beads of a fold are on the same point, and each bead is one grid step from the last.
