@@ -1,18 +1,7 @@
 # Notes
 
 ## Open questions
-- **Is a fold that's read from its other end the same fold?** SPEC.md only merges rotated and
-  mirrored folds, so it's a different one here. Bead 1 is always bead 1, as in a real protein. A
-  sequence can therefore tie with its own fold run backwards, even if it doesn't read the same both
-  ways, and then it isn't stable. `HHHPPHPH` is one. If the two counted once, 25 more sequences
-  would be stable, beside the 754 that are now.
-- **Is a chain of one or two beads stable?** It has just one fold, and so exactly one best fold,
-  though with no contacts. It's called stable. Asking for a contact as well would only change
-  those six sequences.
-- **What's the shape of a sequence with several best folds?** It has none. So a mutation keeps a
-  shape only if the mutant is stable in that same fold, and a tie that includes the old fold doesn't
-  count. A path never passes through such a sequence. If such a tie did count, 7,090 of the 8,257
-  changes that now lose stability would keep the shape, as `HHHH` to `PHHH` would.
+None.
 
 ## Rules that must always hold
 1. No two beads of a fold are on the same point, and each bead is one grid step from the last.
@@ -21,16 +10,43 @@
    fold scores more than one that's called best.
 4. My sequence is called stable only when it has exactly one best fold.
 5. Every single-bead change is tried, and I'm told that it keeps the shape only if it does.
-6. Each step in a mutation path changes exactly one bead, and leaves the shape unchanged.
+6. Each step that `paths` shows changes exactly one bead, and leaves the shape unchanged.
 7. A drawing shows the fold that it names: every bead, bond and contact, and nothing else.
+8. Each step that `evolve` shows changes exactly one bead, and a sequence is given a shape only if
+   that's its one best fold.
+9. No path to my target has fewer unstable sequences than the one that `evolve` shows me, or as few
+   and fewer steps.
+10. With `evolve --all`, every new shape is listed once, and its row agrees with the path that I get
+    by asking for that shape.
 
 ## Other rules
+- A fold that's read from its other end is a different fold. So a sequence can tie with its own fold
+  run backwards, as `HHHPPHPH` does, and then it isn't stable.
+- Chains of one or two beads are stable, though they have no contacts.
+- A sequence with tied best folds has no shape. So a mutant loses the shape even if the old fold is
+  among those that tie.
 - A sequence may be typed in either case, and is printed in capitals.
 - A single bead's fold has no steps, and is named `-`.
 - Folds are listed by their steps, in the order R, U, L, D. `stable` puts the shape with the most
   sequences first, breaks ties by the order of the folds, and lists each shape's sequences
   alphabetically.
 - `mutate` accepts a sequence that isn't stable, and says which changes make it stable.
-- Of several shortest paths, the one that changes the lowest-numbered bead first is shown.
+- Of several paths that are otherwise as good, `paths` and `evolve` show the one that changes the
+  lowest-numbered bead first, then second, and so on.
+- `evolve` starts from any sequence, and may change a bead more than once. A path's two ends don't
+  count among its unstable sequences. If FROM is already at TO, the path has 0 steps.
+- A shape's name may be typed in either case, rotated or mirrored, and is printed as `folds` lists
+  it. The path to it is the best of those to all the sequences that are stable in it.
+- `evolve FROM TO` words each step's effect as `mutate` does, and gives an unstable sequence's shape
+  as "none". It draws the first stable sequence, and each later one whose shape differs from the
+  last one drawn. With nothing to draw, there's no legend.
+- `evolve FROM` considers each shape that some sequence is stable in, except FROM's own. Its rows go
+  by fewest unstable sequences, then fewest steps, then the order of the folds. Without `--all`, it
+  only shows those that tie for fewest unstable sequences, and says how many more there are. Its
+  first line describes the rows that are shown. Having no shape to consider isn't a failure.
+- `evolve` exits with 1 if TO names a fold that no sequence is stable in. It exits with 2 if TO is
+  neither a sequence nor a name, is for another number of beads, puts two beads on one point, or
+  comes with `--all`. A refusal says why on standard error, and prints nothing else.
+- What `evolve` prints fits in 80 columns, and comes within a couple of seconds at 14 beads.
 - Drawings are set side by side within 80 columns. They only mark the contacts that score, so
   `folds --draw`, whose beads are all plain, marks none.
