@@ -127,3 +127,46 @@ pub fn distances(shapes: Map<Text, Text>, start: Str) -> Map<Text, Int> {
 
   reached
 }
+
+fn mutant(sequence: Str, bead: Int) -> Text {
+  "{sequence[..bead]}{if sequence[bead] == 'H' { "P" } else { "H" }}{sequence[bead + 1..]}"
+}
+
+// For each sequence, the fewest unstable sequences on the way to any goal, and then the fewest
+// steps.
+pub type Costs { shapes: Map<Text, Text>, goals: List<Text>, from: Map<Text, (Int, Int)> }
+
+// Works back from the goals, until nothing improves.
+pub fn costs_to(shapes: Map<Text, Text>, goals: List<Text>) -> Costs {
+  var costs = Costs { shapes, goals, from: Map.of(goals, goal => (goal, (0, 0))) }
+  loop {
+    before = copy costs.from
+    for next, _ in before {
+      cost = costs.by_way_of(next)
+      for bead in 0..next.size {
+        edit known = costs.from.get_or_insert(mutant(next, bead), cost)
+        if cost < known { known = cost }
+      }
+    }
+
+    if costs.from == before { return costs }
+  }
+}
+
+// The cost of a path whose first step is to `next`.
+fn Costs.by_way_of(self, next: Str) -> (Int, Int) {
+  (unstable, steps) = @from[next]
+  (unstable + if @goals.has(next) or @shapes.has(next) { 0 } else { 1 }, steps + 1)
+}
+
+// Returns the best path's count of unstable sequences, and all its sequences. Each step changes the
+// lowest-numbered bead that costs nothing extra.
+pub fn Costs.best_path(self, start: Str) -> (Int, List<Text>) {
+  var path: List<Text> = [start]
+  for step in 0..@from[start].1 {
+    mutants = List.filled_by(start.size, bead => mutant(path[step], bead))
+    path.push(mutants.filter(next => @by_way_of(next) == @from[path[step]])[0])
+  }
+
+  (@from[start].0, path)
+}

@@ -10,9 +10,11 @@ pub type Route { pub readonly sequences: List<Sequence>, pub readonly changes: L
   // Each step changes exactly one bead.
   claim every i, bead in @changes { differ_only_at(@sequences[i], @sequences[i + 1], bead) }
 
+pub fn Route.at(start: Sequence) -> Route { Route { sequences: [start], changes: [] } }
+
 pub fn Route.end(self) -> read Sequence { @sequences[@changes.size] }
 
-fn Route.extended(self, bead: Int) -> Route {
+pub fn Route.extended(self, bead: Int) -> Route {
   Route { sequences: @sequences + [@end().mutated(bead)], changes: @changes + [bead] }
 }
 
@@ -76,7 +78,7 @@ pub fn explore(catalog: Catalog, start: Sequence) -> Network? {
   }
 
   shape = try shape_of(catalog, start)
-  var routes: List<Route> = [Route { sequences: [start], changes: [] }]
+  var routes: List<Route> = [Route.at(start)]
   var next = 0
   while next < routes.size {
     invariant every route in routes { keeps_shape(catalog, route, start, shape) }

@@ -55,3 +55,13 @@ pub fn families(catalog: Catalog) -> List<Family> {
 
   found.sorted_by(family => (-family.members.size, family.shape))
 }
+
+// Returns the shape of each stable sequence.
+pub fn shapes(catalog: Catalog) -> Map<Sequence, Int> {
+  var found = Map<Sequence, Int>()
+  for family in families(catalog) {
+    for member in family.members { found[member] = family.shape }
+  }
+
+  found
+}

@@ -1,0 +1,29 @@
+import ./model
+
+fn sequence_of(letters: Str) -> Sequence { Sequence.read(letters) else panic("a sequence") }
+
+// Returns the journey as the model gives one.
+fn Journey.spelled(self) -> (Int, List<Text>) {
+  (@unstable, @route.sequences.map(sequence => sequence.text()))
+}
+
+test "every pair of short sequences has the model's best path" {
+  length = each(1..=7)
+  shapes = survey.shapes(Catalog(length))
+  expected = model.stable_shapes(length)
+  all = model.sequences(length)
+  costs = all.map(goal => model.costs_to(expected, [goal]))
+  for start in all {
+    journeys = explore(shapes, sequence_of(start))
+    expect journeys.size == all.size
+    for at, goal in all {
+      expect journeys[sequence_of(goal)].spelled() == costs[at].best_path(start)
+    }
+  }
+}
+
+test "a longer path is better if it has fewer unstable sequences, even if it undoes a change" {
+  journey = to_sequence(Catalog(12), sequence_of("HHPHPHPHPPHP"), sequence_of("PHPPHHPHPPHP"))
+  expect journey.unstable == 0
+  expect journey.route.changes == [3, 5, 4, 0, 5]
+}
