@@ -13,6 +13,7 @@ type Command =
   | score(sequence: Sequence, ScoreOptions)  // draw a sequence's best folds
   | mutate(sequence: Sequence)  // try every single-bead change
   | paths(from: Sequence, to: Sequence?)  // trace the mutations that keep a stable sequence's shape
+  | evolve(from: Sequence, to: Sequence)  // trace how one shape evolves into another
 
 data ListOptions {
   draw: Bool,  // draw each fold
@@ -38,12 +39,19 @@ fn run(words: [Str]) -> Text {
     :mutate(sequence) => report.mutation_scan(Catalog(sequence.length()), sequence)
     :paths(start, none) => report.all_paths(Catalog(start.length()), start)
     :paths(start, some(goal)) => {
-      if goal.length() != start.length() {
-        fail cli.invalid("chains", "FROM and TO have to be the same length")
-      }
-
+      check_lengths(start, goal)
       report.one_path(Catalog(start.length()), start, goal)
     }
+    :evolve(start, goal) => {
+      check_lengths(start, goal)
+      report.evolution_to_sequence(Catalog(start.length()), start, goal)
+    }
+  }
+}
+
+fn check_lengths(start: Sequence, goal: Sequence) {
+  if goal.length() != start.length() {
+    fail cli.invalid("chains", "FROM and TO have to be the same length")
   }
 }
 

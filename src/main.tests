@@ -25,6 +25,7 @@ test "the help lists the commands" with scenarios {
       score SEQUENCE   draw a sequence's best folds
       mutate SEQUENCE  try every single-bead change
       paths FROM [TO]  trace the mutations that keep a stable sequence's shape
+      evolve FROM TO   trace how one shape evolves into another
       -h, --help
     """)
 }
@@ -345,8 +346,106 @@ test "some lengths have no stable sequences" with scenarios {
   expect_output("stable 5 {each("", "--draw")}", "A chain of 5 beads has no stable sequences.")
 }
 
+test "evolve drifts within one shape, and then takes another" with scenarios {
+  expect_output(
+    "evolve HHPHPHPHPPHP PHPPHHPHPPHP",
+    """
+      HHPHPHPHPPHP reaches PHPPHHPHPPHP in 5 steps, via no unstable sequences.
+
+      Step  Bead  Change  Sequence      Shape        Effect
+         0                HHPHPHPHPPHP  RULLDDRDRUR  start
+         1     4  H → P   HHPPPHPHPPHP  RULLDDRDRUR  keeps the shape
+         2     6  H → P   HHPPPPPHPPHP  RULLDDRDRUR  keeps the shape
+         3     5  P → H   HHPPHPPHPPHP  RURDRDLDLUL  changes the shape
+         4     1  H → P   PHPPHPPHPPHP  RURDRDLDLUL  keeps the shape
+         5     6  P → H   PHPPHHPHPPHP  RURDRDLDLUL  keeps the shape
+
+      Step 0                Step 3
+      HHPHPHPHPPHP          HHPPHPPHPPHP
+      RULLDDRDRUR           RURDRDLDLUL
+      ○5───●4───○3               ○3───○4
+      │    :    │                │    │
+      ●6···●1───●2          ●1───●2···●5───○6
+      │    :    :                :    :    │
+      ○7───●8···●11──○12    ○12──●11··●8───○7
+           │    │                │    │
+           ○9───○10              ○10──○9
+
+      ● sticky (H)   ○ plain (P)   ── bond   ·· contact
+      """,
+  )
+}
+
+test "evolve doesn't count a path's ends, and draws nothing if nothing is stable" with scenarios {
+  expect_output(
+    "evolve PPP PHH",
+    """
+      PPP reaches PHH in 2 steps, via 1 unstable sequence.
+
+      Step  Bead  Change  Sequence  Shape  Effect
+         0                PPP       none   start
+         1     2  P → H   PHP       none   stays unstable
+         2     3  P → H   PHH       none   stays unstable
+      """,
+  )
+}
+
+test "a sequence that's already there takes 0 steps" with scenarios {
+  expect_output(
+    "evolve PPPP pppp",
+    """
+      PPPP reaches PPPP in 0 steps, via no unstable sequences.
+
+      Step  Bead  Change  Sequence  Shape  Effect
+         0                PPPP      none   start
+      """,
+  )
+}
+
+test "evolve draws the first stable sequence, even if it isn't the start" with scenarios {
+  expect_output(
+    "evolve HPPP HPPH",
+    """
+      HPPP reaches HPPH in 1 step, via no unstable sequences.
+
+      Step  Bead  Change  Sequence  Shape  Effect
+         0                HPPP      none   start
+         1     4  P → H   HPPH      RUL    becomes stable
+
+      Step 1
+      HPPH
+      RUL
+      ●4───○3
+      :    │
+      ●1───○2
+
+      ● sticky (H)   ○ plain (P)   ── bond   ·· contact
+      """,
+  )
+}
+
+test "a shape that's lost and regained is only drawn once" with scenarios {
+  with_tool(() => {
+    page = run_command("evolve PHHPPHPPHPPPHP PHPPPHPPHHPPHP").stdout
+    expect page.contains("loses stability") and page.contains("becomes stable")
+    expect page.count("Step 0") == 1 and not page.contains("Step 2")
+  })
+}
+
+test "evolve refuses a sequence of another length" with scenarios {
+  expect_refusal("evolve HPPH HPPHH", 2, "FROM and TO have to be the same length (see --help)")
+}
+
 test "the exit code is 3 if the output can't be written" {
-  command = each("folds 4", "stable 4", "score HPPH", "mutate HPPH", "paths HPPH", "--help")
+  command = each(
+    "folds 4",
+    "stable 4",
+    "score HPPH",
+    "mutate HPPH",
+    "paths HPPH",
+    "evolve HPPH PPPP",
+    "--help",
+  )
   env = FakeEnv { arguments: command.words().map(word => copy word) }
   with Env = env, Stdout, Console = FakeStdout { lost: true }, Log = FakeLog.new() {
     expect main() == 3

@@ -12,7 +12,7 @@ pub table Effect | description: Str    | plural: Str {
 }
 
 // Each argument is a stable sequence's fold, or none for a sequence that isn't stable.
-fn effect_of(before: Int?, after: Int?) -> Effect {
+pub fn effect_of(before: Int?, after: Int?) -> Effect {
   match (before, after) {
     (some(was), some(now)) => if was == now { :keeps } else { :changes }
     (some(_), none) => :loses

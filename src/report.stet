@@ -1,6 +1,7 @@
 // Words each command's answer.
 import unicode
 import ./drawing { Panel }
+import ./evolution { Journey }
 import ./folds { Catalog, Fold }
 import ./mutations { Effect, Mutation }
 import ./routes { Route }
@@ -211,4 +212,63 @@ pub fn one_path(catalog: Catalog, start: Sequence, goal: Sequence) -> Text {
   panels = route.sequences.map(sequence => panel([sequence.text(), fold.name()], fold, sequence))
   out.add("\n{figures(panels)}")
   out
+}
+
+pub fn evolution_to_sequence(catalog: Catalog, start: Sequence, goal: Sequence) -> Text {
+  journey_page(catalog, evolution.to_sequence(catalog, start, goal), goal.text())
+}
+
+fn journey_page(catalog: Catalog, journey: Journey, target: Str) -> Text {
+  route = journey.route
+  steps = route.changes.size.with_noun("step")
+  var out = "{route.sequences[0]} reaches {target} in {steps}, via {unstable(journey.unstable)}.\n"
+  out.add("\n{unicode.format_table(step_rows(catalog, route), [:right, :right])}")
+
+  panels = shape_changes(catalog, route)
+  if not panels.is_empty() { out.add("\n{figures(panels)}") }
+  out
+}
+
+fn unstable(count: Int) -> Text {
+  if count == 0 { "no unstable sequences" } else { count.with_noun("unstable sequence") }
+}
+
+// Returns the headings, a row for the start, and a row for each step.
+fn step_rows(catalog: Catalog, route: Route) -> List<List<Text>> {
+  shapes = route.sequences.map(sequence => scoring.shape_of(catalog, sequence))
+  var rows: List<List<Text>> = [
+    ["Step", "Bead", "Change", "Sequence", "Shape", "Effect"],
+    ["0", "", "", route.sequences[0].text(), shape_name(catalog, shapes[0]), "start"],
+  ]
+
+  for at, bead in route.changes {
+    rows.push([
+      "{at + 1}",
+      "{bead + 1}",
+      change(route.sequences[at], route.sequences[at + 1], bead),
+      route.sequences[at + 1].text(),
+      shape_name(catalog, shapes[at + 1]),
+      mutations.effect_of(shapes[at], shapes[at + 1]).description,
+    ])
+  }
+
+  rows
+}
+
+fn shape_name(catalog: Catalog, shape: Int?) -> Text {
+  if shape is some(at) { catalog.folds[at].name() } else { "none" }
+}
+
+// Draws the first stable sequence, and each later one whose shape isn't the last that was drawn.
+fn shape_changes(catalog: Catalog, route: Route) -> List<Panel> {
+  var panels = List<Panel>(), last_drawn: Int? = none
+  for at, sequence in route.sequences {
+    if scoring.shape_of(catalog, sequence) is some(shape) and last_drawn != shape {
+      fold = catalog.folds[shape]
+      panels.push(panel(["Step {at}", sequence.text(), fold.name()], fold, sequence))
+      last_drawn = shape
+    }
+  }
+
+  panels
 }
