@@ -43,3 +43,23 @@ pub fn to_sequence(catalog: Catalog, start: Sequence, goal: Sequence) -> Journey
 
   explore(survey.shapes(catalog), start)[goal]
 }
+
+// Returns the best journey to each shape that some sequence is stable in.
+fn explore_shapes(catalog: Catalog, start: Sequence) -> Map<Int, Journey> {
+  shapes = survey.shapes(catalog)
+  journeys = explore(shapes, start)
+  var best = Map<Int, Journey>()
+  for sequence, shape in shapes {
+    if best.get(shape) is some(known) and not beats(journeys[sequence], known) { continue }
+    best[shape] = journeys[sequence]
+  }
+
+  best
+}
+
+// Returns none if no sequence is stable in the shape.
+pub fn to_shape(catalog: Catalog, start: Sequence, shape: Int) -> Journey? {
+  require start.beads.size == catalog.length
+
+  explore_shapes(catalog, start).get(shape)
+}

@@ -27,3 +27,21 @@ test "a longer path is better if it has fewer unstable sequences, even if it und
   expect journey.unstable == 0
   expect journey.route.changes == [3, 5, 4, 0, 5]
 }
+
+test "every short sequence has the model's best path to each shape" {
+  length = each(1..=8)
+  catalog = Catalog(length)
+  shapes = model.stable_shapes(length)
+  costs = Map.of(Set.of(shapes.values()).keys(), shape => {
+    (shape, model.costs_to(shapes, shapes.keys().filter(sequence => shapes[sequence] == shape)))
+  })
+
+  for start in model.sequences(length) {
+    journeys = explore_shapes(catalog, sequence_of(start))
+    expect journeys.size == costs.size
+    for shape, journey in journeys {
+      expected = costs[model.class_of(catalog.folds[shape].name())]
+      expect journey.spelled() == expected.best_path(start)
+    }
+  }
+}

@@ -3,6 +3,7 @@ import cli
 import io
 import system
 import ./folds { Catalog, Length }
+import ./names
 import ./report
 import ./sequences { Sequence }
 
@@ -13,7 +14,7 @@ type Command =
   | score(sequence: Sequence, ScoreOptions)  // draw a sequence's best folds
   | mutate(sequence: Sequence)  // try every single-bead change
   | paths(from: Sequence, to: Sequence?)  // trace the mutations that keep a stable sequence's shape
-  | evolve(from: Sequence, to: Sequence)  // trace how one shape evolves into another
+  | evolve(from: Sequence, to: Text)  // trace the best path to a sequence, or to a named shape
 
 data ListOptions {
   draw: Bool,  // draw each fold
@@ -42,11 +43,27 @@ fn run(words: [Str]) -> Text {
       check_lengths(start, goal)
       report.one_path(Catalog(start.length()), start, goal)
     }
-    :evolve(start, goal) => {
-      check_lengths(start, goal)
-      report.evolution_to_sequence(Catalog(start.length()), start, goal)
-    }
+    :evolve(start, target) => evolve_to(start, target)
   }
+}
+
+// The target is a sequence or a shape's name. The two have no letter in common.
+fn evolve_to(start: Sequence, target: Str) -> Text {
+  if Sequence.read(target) is some(goal) {
+    check_lengths(start, goal)
+    return report.evolution_to_sequence(Catalog(start.length()), start, goal)
+  }
+
+  points = names.follow(target)
+    else fail cli.invalid("chains", "TO has to be 1 to 14 letters H or P, or a shape's name")
+  if points.size != start.length() {
+    fail cli.invalid("chains", "TO names a shape for another number of beads than FROM has")
+  }
+
+  catalog = Catalog(start.length())
+  shape = names.find_fold(catalog, points)
+    else fail cli.invalid("chains", "TO puts two beads on one point")
+  report.evolution_to_shape(catalog, start, shape)
 }
 
 fn check_lengths(start: Sequence, goal: Sequence) {

@@ -25,7 +25,7 @@ test "the help lists the commands" with scenarios {
       score SEQUENCE   draw a sequence's best folds
       mutate SEQUENCE  try every single-bead change
       paths FROM [TO]  trace the mutations that keep a stable sequence's shape
-      evolve FROM TO   trace how one shape evolves into another
+      evolve FROM TO   trace the best path to a sequence, or to a named shape
       -h, --help
     """)
 }
@@ -432,8 +432,70 @@ test "a shape that's lost and regained is only drawn once" with scenarios {
   })
 }
 
-test "evolve refuses a sequence of another length" with scenarios {
-  expect_refusal("evolve HPPH HPPHH", 2, "FROM and TO have to be the same length (see --help)")
+test "evolve takes a shape's name, in any case and position" with scenarios {
+  expect_output(
+    "evolve hphphphh ddlulur",
+    """
+      HPHPHPHH reaches RRULULD in 3 steps, via 1 unstable sequence.
+
+      Step  Bead  Change  Sequence  Shape    Effect
+         0                HPHPHPHH  RUULLDR  start
+         1     7  H → P   HPHPHPPH  RUULLDR  keeps the shape
+         2     2  P → H   HHHPHPPH  none     loses stability
+         3     3  H → P   HHPPHPPH  RRULULD  becomes stable
+
+      Step 0          Step 3
+      HPHPHPHH        HHPPHPPH
+      RUULLDR         RRULULD
+      ○6───●5───○4    ○7───○6
+      │    :    │     │    │
+      ●7───●8···●3    ●8···●5───○4
+           :    │     :    :    │
+           ●1───○2    ●1───●2───○3
+
+      ● sticky (H)   ○ plain (P)   ── bond   ·· contact
+      """,
+  )
+}
+
+test "a single bead is already in its one shape" with scenarios {
+  expect_output(
+    "evolve P -",
+    """
+      P reaches - in 0 steps, via no unstable sequences.
+
+      Step  Bead  Change  Sequence  Shape  Effect
+         0                P         -      start
+
+      Step 0
+      P
+      -
+      ○1
+
+      ● sticky (H)   ○ plain (P)   ── bond   ·· contact
+      """,
+  )
+}
+
+test "evolve refuses a fold that no sequence is stable in" with scenarios {
+  expect_refusal("evolve HPPH {each("RRU", "ddl")}", 1, "no sequence is stable in RRU")
+}
+
+test "evolve says what's wrong with its target" with scenarios {
+  (arguments, message): (Str, Str) = each(
+    ("HPPH HPPHH", "FROM and TO have to be the same length"),
+    ("HPPH HPPX", "TO has to be 1 to 14 letters H or P, or a shape's name"),
+    ("HPPH RUH", "TO has to be 1 to 14 letters H or P, or a shape's name"),
+    ("HPPH HHHHHHHHHHHHHHH", "TO has to be 1 to 14 letters H or P, or a shape's name"),
+    ("HPPH RU", "TO names a shape for another number of beads than FROM has"),
+    ("HPPH RRRRRRRRRRRRRRRR", "TO names a shape for another number of beads than FROM has"),
+    ("HPPH -", "TO names a shape for another number of beads than FROM has"),
+    ("H R", "TO names a shape for another number of beads than FROM has"),
+    ("HPPHPH RULDD", "TO puts two beads on one point"),
+    ("HPH RL", "TO puts two beads on one point"),
+  )
+
+  expect_refusal("evolve {arguments}", 2, "{message} (see --help)")
 }
 
 test "the exit code is 3 if the output can't be written" {

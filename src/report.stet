@@ -218,6 +218,13 @@ pub fn evolution_to_sequence(catalog: Catalog, start: Sequence, goal: Sequence) 
   journey_page(catalog, evolution.to_sequence(catalog, start, goal), goal.text())
 }
 
+pub fn evolution_to_shape(catalog: Catalog, start: Sequence, shape: Int) -> Text {
+  name = catalog.folds[shape].name()
+  journey = evolution.to_shape(catalog, start, shape)
+    else fail NoPath { reason: "no sequence is stable in {name}" }
+  journey_page(catalog, journey, name)
+}
+
 fn journey_page(catalog: Catalog, journey: Journey, target: Str) -> Text {
   route = journey.route
   steps = route.changes.size.with_noun("step")
