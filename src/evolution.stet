@@ -2,6 +2,7 @@
 // change shape, and may pass through sequences that aren't stable.
 import ./folds { Catalog }
 import ./routes { Route }
+import ./scoring { shape_of }
 import ./sequences { Sequence }
 import ./survey
 
@@ -62,4 +63,21 @@ pub fn to_shape(catalog: Catalog, start: Sequence, shape: Int) -> Journey? {
   require start.beads.size == catalog.length
 
   explore_shapes(catalog, start).get(shape)
+}
+
+// A shape, and the best journey to it.
+pub data Arrival { shape: Int, journey: Journey }
+
+// Covers each shape that some sequence is stable in, except start's own. Those with the fewest
+// unstable sequences come first, then those with the fewest steps, then the earliest folds.
+pub fn to_new_shapes(catalog: Catalog, start: Sequence) -> List<Arrival> {
+  require start.beads.size == catalog.length
+
+  own = shape_of(catalog, start)
+  explore_shapes(catalog, start)
+    .map((shape, journey) => Arrival { shape, journey })
+    .filter(arrival => arrival.shape != own)
+    .sorted_by(
+      arrival => (arrival.journey.unstable, arrival.journey.route.changes.size, arrival.shape)
+    )
 }

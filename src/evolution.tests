@@ -45,3 +45,22 @@ test "every short sequence has the model's best path to each shape" {
     }
   }
 }
+
+test "each new shape is listed once, in order, with the path that asking for it gives" {
+  length = each(1..=8)
+  catalog = Catalog(length)
+  shapes = model.stable_shapes(length)
+  for letters in model.sequences(length) {
+    start = sequence_of(letters)
+    arrivals = to_new_shapes(catalog, start)
+    listed = arrivals.map(arrival => model.class_of(catalog.folds[arrival.shape].name()))
+    expected = Set.of(shapes.values()).keys().filter(shape => shape != shapes.get(letters))
+    expect listed.sorted() == expected.sorted()
+    expect arrivals
+      .map(row => (row.journey.unstable, row.journey.route.changes.size, row.shape))
+      .is_sorted()
+    for arrival in arrivals {
+      expect to_shape(catalog, start, arrival.shape) == arrival.journey
+    }
+  }
+}

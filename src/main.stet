@@ -14,7 +14,7 @@ type Command =
   | score(sequence: Sequence, ScoreOptions)  // draw a sequence's best folds
   | mutate(sequence: Sequence)  // try every single-bead change
   | paths(from: Sequence, to: Sequence?)  // trace the mutations that keep a stable sequence's shape
-  | evolve(from: Sequence, to: Text)  // trace the best path to a sequence, or to a named shape
+  | evolve(from: Sequence, to: Text?, EvolveOptions)  // trace how one shape evolves into another
 
 data ListOptions {
   draw: Bool,  // draw each fold
@@ -22,6 +22,10 @@ data ListOptions {
 
 data ScoreOptions {
   all: Bool,  // show every best fold, however many tie
+}
+
+data EvolveOptions {
+  all: Bool,  // without TO, show every new shape, however hard it is to reach
 }
 
 Command is cli.Cli
@@ -43,7 +47,11 @@ fn run(words: [Str]) -> Text {
       check_lengths(start, goal)
       report.one_path(Catalog(start.length()), start, goal)
     }
-    :evolve(start, target) => evolve_to(start, target)
+    :evolve(start, none, options) => report.new_shapes(Catalog(start.length()), start, options.all)
+    :evolve(start, some(target), options) => {
+      if options.all { fail cli.invalid("chains", "--all can't be given with TO") }
+      evolve_to(start, target)
+    }
   }
 }
 

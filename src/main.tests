@@ -20,12 +20,12 @@ test "the help lists the commands" with scenarios {
   expect_output(each("--help", "-h", "help"), """
     usage: chains COMMAND
     Folds chains of up to 14 beads on a square grid. In a sequence, H is sticky and P is plain.
-      folds BEADS      list the distinct folds of a chain
-      stable BEADS     list the stable sequences, by shape
-      score SEQUENCE   draw a sequence's best folds
-      mutate SEQUENCE  try every single-bead change
-      paths FROM [TO]  trace the mutations that keep a stable sequence's shape
-      evolve FROM TO   trace the best path to a sequence, or to a named shape
+      folds BEADS       list the distinct folds of a chain
+      stable BEADS      list the stable sequences, by shape
+      score SEQUENCE    draw a sequence's best folds
+      mutate SEQUENCE   try every single-bead change
+      paths FROM [TO]   trace the mutations that keep a stable sequence's shape
+      evolve FROM [TO]  trace how one shape evolves into another
       -h, --help
     """)
 }
@@ -493,9 +493,75 @@ test "evolve says what's wrong with its target" with scenarios {
     ("H R", "TO names a shape for another number of beads than FROM has"),
     ("HPPHPH RULDD", "TO puts two beads on one point"),
     ("HPH RL", "TO puts two beads on one point"),
+    ("HPPH HHHH --all", "--all can't be given with TO"),
+    ("HPPH RRU --all", "--all can't be given with TO"),
   )
 
   expect_refusal("evolve {arguments}", 2, "{message} (see --help)")
+}
+
+test "evolve shows the new shapes that tie for fewest unstable sequences" with scenarios {
+  expect_output(
+    "evolve PHPPHPHPPPHH",
+    """
+      PHPPHPHPPPHH can reach 2 new shapes, via no unstable sequences.
+
+      Shape        Unstable  Steps  Arrives as
+      RURDRDLDLUL         0      2  PHPPHPPHPPHH
+      RULLDDRDRUR         0      5  HHPPPPPHPPHP
+
+      PHPPHPPHPPHH          HHPPPPPHPPHP
+      RURDRDLDLUL           RULLDDRDRUR
+           ○3───○4          ○5───○4───○3
+           │    │           │         │
+      ○1───●2···●5───○6     ○6   ●1───●2
+           :    :    │      │    :    :
+      ●12──●11··●8───○7     ○7───●8···●11──○12
+           │    │                │    │
+           ○10──○9               ○9───○10
+
+      ● sticky (H)   ○ plain (P)   ── bond   ·· contact
+
+      Add --all to see 22 more shapes.
+      """,
+  )
+}
+
+test "evolve shows every new shape on request" with scenarios {
+  expect_output(
+    "evolve PPPPPP --all",
+    """
+      PPPPPP can reach 3 new shapes, via at most 3 unstable sequences.
+
+      Shape  Unstable  Steps  Arrives as
+      RUULD         2      3  HPHPPH
+      RULLD         2      3  HPPHPH
+      RRULL         3      4  HHPPHH
+
+      HPHPPH          HPPHPH          HHPPHH
+      RUULD           RULLD           RRULL
+      ○5───○4         ○5───●4───○3    ●6───●5───○4
+      │    │          │    :    │     :    :    │
+      ●6···●3         ●6···●1───○2    ●1───●2───○3
+      :    │
+      ●1───○2
+
+      ● sticky (H)   ○ plain (P)   ── bond   ·· contact
+      """,
+  )
+}
+
+test "evolve's counts of one are singular" with scenarios {
+  with_tool(() => {
+    expect run_command("evolve HHHPPHP").stdout
+      .starts_with("HHHPPHP can reach 1 new shape, via at most 1 unstable sequence.\n")
+    expect run_command("evolve PPPPPP").stdout.ends_with("\nAdd --all to see 1 more shape.\n")
+  })
+}
+
+test "there may be no new shape to reach" with scenarios {
+  start = each("HPPH", "H", "PP", "HPPPH")
+  expect_output("evolve {start} {each("", "--all")}", "{start} has no new shape to reach.")
 }
 
 test "the exit code is 3 if the output can't be written" {
@@ -505,6 +571,7 @@ test "the exit code is 3 if the output can't be written" {
     "score HPPH",
     "mutate HPPH",
     "paths HPPH",
+    "evolve PPPP",
     "evolve HPPH PPPP",
     "--help",
   )

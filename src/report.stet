@@ -279,3 +279,31 @@ fn shape_changes(catalog: Catalog, route: Route) -> List<Panel> {
 
   panels
 }
+
+pub fn new_shapes(catalog: Catalog, start: Sequence, shows_all: Bool) -> Text {
+  arrivals = evolution.to_new_shapes(catalog, start)
+  if arrivals.is_empty() { return "{start} has no new shape to reach.\n" }
+
+  fewest = arrivals[0].journey.unstable
+  shown = arrivals.filter(arrival => shows_all or arrival.journey.unstable == fewest)
+  most = shown[shown.size - 1].journey.unstable
+  via = if most == 0 { unstable(0) } else { "at most {unstable(most)}" }
+  var out = "{start} can reach {shown.size.with_noun("new shape")}, via {via}.\n"
+
+  var rows: List<List<Text>> = [["Shape", "Unstable", "Steps", "Arrives as"]]
+  var panels = List<Panel>()
+  for arrival in shown {
+    fold = catalog.folds[arrival.shape]
+    route = arrival.journey.route
+    rows.push([fold.name(), "{arrival.journey.unstable}", "{route.changes.size}", "{route.end()}"])
+    panels.push(panel([route.end().text(), fold.name()], fold, route.end()))
+  }
+
+  out.add("\n{unicode.format_table(rows, [:left, :right, :right])}\n{figures(panels)}")
+  hidden = arrivals.size - shown.size
+  if hidden > 0 {
+    out.add("\nAdd --all to see {hidden.with_noun("more shape")}.\n")
+  }
+
+  out
+}
