@@ -1,0 +1,136 @@
+#!/usr/bin/env python3
+"""Compares all that `evolve` prints with the solver.
+
+It starts from every sequence of up to 6 beads, and from one or two of each longer length.
+"""
+import functools
+import heapq
+import os
+import random
+
+from pages import LEGEND, check_page, picture
+from reports import LONGER, effect, sequences
+from solver import find_folds, find_shapes, mutants, noun, run
+
+# The letters that R, U, L and D become, in each rotation and reflection.
+PLACINGS = ["RULD", "ULDR", "LDRU", "DRUL", "RDLU", "DLUR", "LURD", "URDL"]
+
+
+@functools.cache
+def solve(beads):
+    """Returns the shape of each stable sequence, and those shapes in the order of the folds."""
+    folds = find_folds(beads)
+    shapes = find_shapes(beads, folds)
+    stable_folds = set(shapes.values())
+    return shapes, [name for name in folds if name in stable_folds]
+
+
+def shape(sequence):
+    return solve(len(sequence))[0].get(sequence)
+
+
+@functools.lru_cache(1)
+def best_paths(start):
+    """Maps each sequence and each shape to (unstable sequences, steps, beads, sequences)."""
+    paths, waiting = {}, [(0, 0, (), (start,))]
+    while waiting:
+        _, steps, beads, path = best = heapq.heappop(waiting)
+        if path[-1] in paths:
+            continue
+        paths[path[-1]] = best
+        if shape(path[-1]):
+            paths.setdefault(shape(path[-1]), best)
+        unstable = sum(not shape(sequence) for sequence in path[1:])
+        for bead, mutant in enumerate(mutants(path[-1])):
+            if mutant not in paths:
+                heapq.heappush(waiting, (unstable, steps + 1, (*beads, bead), (*path, mutant)))
+    return paths
+
+
+def via(count, bound=""):
+    return f"via {bound}{noun(count, 'unstable sequence')}" if count else "via no unstable sequences"
+
+
+def table(rows, alignments):
+    widths = [max(len(str(cell)) for cell in column) for column in zip(*rows)]
+    cells = [[f"{c:{a}{w}}" for c, a, w in zip(row, alignments, widths)] for row in rows]
+    return "".join("  ".join(row).rstrip() + "\n" for row in cells)
+
+
+def panel(sequence):
+    return [sequence, shape(sequence), *picture(shape(sequence), sequence)]
+
+
+def check(command, text, panels, note=""):
+    assert all(len(line) <= 80 for line in (text + note).splitlines()), command
+    if panels:
+        check_page(command, text + "\n", panels, LEGEND + note)
+    else:
+        assert run(*command.split()) == text, command
+
+
+def check_path(start, target, typed):
+    unstable, steps, beads, path = best_paths(start)[target]
+    rows = [["Step", "Bead", "Change", "Sequence", "Shape", "Effect"]]
+    rows.append([0, "", "", start, shape(start) or "none", "start"])
+    for step, (bead, before, after) in enumerate(zip(beads, path, path[1:]), 1):
+        words = effect(shape(before), shape(after))
+        rows.append([step, bead + 1, f"{before[bead]} → {after[bead]}", after, shape(after) or "none", words])
+
+    stable = [(step, sequence) for step, sequence in enumerate(path) if shape(sequence)]
+    panels = [
+        [f"Step {step}", *panel(sequence)]
+        for at, (step, sequence) in enumerate(stable)
+        if at == 0 or shape(sequence) != shape(stable[at - 1][1])
+    ]
+    text = f"{start} reaches {target} in {noun(steps, 'step')}, {via(unstable)}.\n\n"
+    check(f"evolve {start} {typed}", text + table(rows, ">><<<<"), panels)
+
+
+def check_new_shapes(start):
+    paths = best_paths(start)
+    names = [name for name in solve(len(start))[1] if name != shape(start)]
+    names.sort(key=lambda name: paths[name][:2])
+    easiest = [name for name in names if paths[name][0] == paths[names[0]][0]]
+    for command, shown in (f"evolve {start}", easiest), (f"evolve {start} --all", names):
+        if not names:
+            check(command, f"{start} has no new shape to reach.\n", [])
+            continue
+        most = max(paths[name][0] for name in shown)
+        text = f"{start} can reach {noun(len(shown), 'new shape')}, {via(most, 'at most ')}.\n\n"
+        rows = [[name, *paths[name][:2], paths[name][3][-1]] for name in shown]
+        text += table([["Shape", "Unstable", "Steps", "Arrives as"], *rows], "<>><")
+        hidden = len(names) - len(shown)
+        note = f"\nAdd --all to see {noun(hidden, 'more shape')}.\n" if hidden else ""
+        check(command, text, [panel(row[-1]) for row in rows], note)
+
+
+def check_start(start, most_targets):
+    """Tries the start alone, and with up to this many shapes and as many sequences."""
+    check_new_shapes(start)
+    rng = random.Random(start)
+    names = solve(len(start))[1]
+    for name in rng.sample(names, min(most_targets, len(names))):
+        letters = rng.choice([str.upper, str.lower])(rng.choice(PLACINGS))
+        check_path(start, name, name.translate(str.maketrans("RULD", letters)))
+
+    goals = sequences([len(start)])
+    for goal in rng.sample(goals, min(most_targets, len(goals))):
+        check_path(start, goal, goal)
+
+
+def check_speed():
+    """It should take a couple of seconds at most. Other scripts are running, so this counts the
+    processor's time, and leaves room for a slower machine."""
+    for target in "--all", "H" * 14, "RUURDRDLDDLUL":
+        before = os.times().children_user
+        run("evolve", "P" * 14, target)
+        assert os.times().children_user - before < 4, target
+
+
+if __name__ == "__main__":
+    for start in sequences(range(1, 7)):
+        check_start(start, most_targets=8)
+    for start in ["HHHPPHP", "PPPPPPP", "HPHPHPHH", "HHHPPHPH", *LONGER[::2], "P" * 14]:
+        check_start(start, most_targets=2)
+    check_speed()
