@@ -9,12 +9,13 @@ fn Journey.spelled(self) -> (Int, List<Text>) {
 
 test "every pair of short sequences has the model's best path" {
   length = each(1..=7)
-  shapes = survey.shapes(Catalog(length))
+  catalog = Catalog(length)
+  shapes = survey.shapes(catalog)
   expected = model.stable_shapes(length)
   all = model.sequences(length)
   costs = all.map(goal => model.costs_to(expected, [goal]))
   for start in all {
-    journeys = explore(shapes, sequence_of(start))
+    journeys = explore(catalog, shapes, sequence_of(start))
     expect journeys.size == all.size
     for at, goal in all {
       expect journeys[sequence_of(goal)].spelled() == costs[at].best_path(start)

@@ -56,11 +56,31 @@ pub fn families(catalog: Catalog) -> List<Family> {
   found.sorted_by(family => (-family.members.size, family.shape))
 }
 
-// Returns the shape of each stable sequence.
+// The map has each stable sequence with its shape, and no other sequence.
+pub spec fn are_shapes(found: Map<Sequence, Int>, catalog: Catalog) -> Bool {
+  (every sequence, shape in found { wins_alone(catalog, sequence, shape) })
+    and every sequence: Sequence { found.has(sequence) == is_stable(catalog, sequence) }
+}
+
 pub fn shapes(catalog: Catalog) -> Map<Sequence, Int> {
+  claim are_shapes(result, catalog)
+
   var found = Map<Sequence, Int>()
-  for family in families(catalog) {
-    for member in family.members { found[member] = family.shape }
+  all = families(catalog)
+  for at, family in all {
+    invariant every sequence: Sequence {
+      if is_listed(all[..at], sequence) { found.has(sequence) }
+    }
+
+    for place, member in family.members {
+      invariant every sequence: Sequence {
+        if is_listed(all[..at], sequence) or family.members[..place].has(sequence) {
+          found.has(sequence)
+        }
+      }
+
+      found[member] = family.shape
+    }
   }
 
   found
