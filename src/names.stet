@@ -1,14 +1,31 @@
 // Finds the fold that a student names, however it's rotated or mirrored.
-import ./folds { Catalog }
-import ./lattice { Point, origin }
+import ./folds { Catalog, spells }
+import ./lattice { Point, is_walk, origin }
+import ./symmetry { Symmetry }
 
 // Returns the points that a name visits from the origin, or none if it isn't a name. They may
 // repeat.
 pub fn follow(name: Str) -> List<Point>? {
+  claim (result is not none)
+    == (name == "-"
+      or (name.size >= 1
+        and every letter in name.bytes { letter is 'R' | 'U' | 'L' | 'D' | 'r' | 'u' | 'l' | 'd' }))
+  claim if result is some(points) {
+    points.size >= 1
+      and points[0] == origin
+      and if name == "-" {
+        points.size == 1
+      } else {
+        spells(name.bytes.map(letter => letter.upper_ascii()), points)
+      }
+  }
+
   var points: List<Point> = [origin]
   if name == "-" { return points }
   if name.is_empty() { return none }
   for at, letter in name.bytes {
+    invariant spells(name.bytes[..at].map(done => done.upper_ascii()), points)
+
     direction = try "RULD".find(letter.upper_ascii())
     points.push(points[at].neighbors()[direction])
   }
@@ -31,14 +48,41 @@ fn images(point: Point) -> [Point; 8] {
   ]
 }
 
+// The symmetry that gives the image at this place in that list.
+spec fn symmetry_at(way: Int) -> Symmetry {
+  Symmetry {
+    swaps_axes: way is 1 | 3 | 5 | 7,
+    flips_x: way is 1 | 2 | 6 | 7,
+    flips_y: way is 2 | 3 | 4 | 7,
+  }
+}
+
 // Returns the place in the catalog of the fold that visits these points, once it's rotated or
 // mirrored. There's none if two of them are the same.
 pub fn find_fold(catalog: Catalog, points: [Point]) -> Int? {
   require points.size == catalog.length and points[0] == origin
 
+  claim (result is not none) == is_walk(points)
+  claim if result is some(at) {
+    0 <= at < catalog.folds.size
+      and any symmetry: Symmetry { symmetry.maps(points, catalog.folds[at].points) }
+  }
+
   for way in 0..8 {
+    invariant every tried in 0..way {
+      every fold in catalog.folds { not symmetry_at(tried).maps(points, fold.points) }
+    }
+
     image = points.map(point => images(point)[way])
+    prove symmetry_at(way).maps(points, image)
     if catalog.folds.find_where(fold => fold.points == image) is some(at) { return at }
+  }
+
+  prove not is_walk(points) by {
+    if is_walk(points) { symmetry.no_fold_is_missed(catalog, points) }
+    prove every other: Symmetry {
+      any way in 0..8 { symmetry_at(way) == other }
+    }
   }
 
   none

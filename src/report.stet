@@ -5,7 +5,7 @@ import ./evolution { Journey }
 import ./folds { Catalog, Fold }
 import ./mutations { Effect, Mutation }
 import ./routes { Route }
-import ./scoring { Best, is_stable }
+import ./scoring { Best, is_stable, wins_alone }
 import ./sequences { Bead, Sequence }
 import ./survey
 
@@ -240,8 +240,22 @@ fn unstable(count: Int) -> Text {
   if count == 0 { "no unstable sequences" } else { count.with_noun("unstable sequence") }
 }
 
+// The cell has the name of the sequence's one best fold, or says that it has none.
+spec fn gives_shape(cell: Str, catalog: Catalog, sequence: Sequence) -> Bool {
+  (is_stable(catalog, sequence) or cell == "none") and every at, fold in catalog.folds {
+    if wins_alone(catalog, sequence, at) { cell == fold.name() }
+  }
+}
+
 // Returns the headings, a row for the start, and a row for each step.
 fn step_rows(catalog: Catalog, route: Route) -> List<List<Text>> {
+  claim result.size == route.sequences.size + 1
+  claim every at, sequence in route.sequences {
+    result[at + 1].size == 6
+      and result[at + 1][3] == sequence.text()
+      and gives_shape(result[at + 1][4], catalog, sequence)
+  }
+
   shapes = route.sequences.map(sequence => scoring.shape_of(catalog, sequence))
   var rows: List<List<Text>> = [
     ["Step", "Bead", "Change", "Sequence", "Shape", "Effect"],
