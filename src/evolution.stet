@@ -108,6 +108,8 @@ fn explore(
   while waiting.pop(beats) is some(journey) {
     invariant are_journeys(catalog, start, best) and gets_to(best, start, 0, [])
     invariant every other in waiting.items() { sets_out(catalog, start, other) }
+
+    // Every step from a journey gets tried. The heap's order only saves work.
     invariant every _, other in best {
       waiting.items().has(other) or has_tried(catalog, best, other, start.beads.size)
     }
@@ -131,6 +133,7 @@ fn explore(
         if differ_only_at(journey.route.end(), mutant, bead) { mutant == longer.route.end() }
       }
 
+      // Replacing a journey with a better one undoes none of the earlier tries.
       spec before = best
       spec end = longer.route.end()
       if keep_if_better(edit best, longer.route.end(), longer) { waiting.push(longer, beats) }
@@ -175,6 +178,7 @@ fn explore_shapes(catalog: Catalog, start: Sequence) -> Map<Int, Journey> {
     best[shape] = journeys[sequence]
   }
 
+  // Any other route ends at a sequence whose own best journey was considered.
   prove every shape, journey in best {
     every other: Route {
       if other.sequences[0] == start and wins_alone(catalog, other.end(), shape) {

@@ -24,8 +24,6 @@ pub fn follow(name: Str) -> List<Point>? {
   if name == "-" { return points }
   if name.is_empty() { return none }
   for at, letter in name.bytes {
-    invariant spells(name.bytes[..at].map(done => done.upper_ascii()), points)
-
     direction = try "RULD".find(letter.upper_ascii())
     points.push(points[at].neighbors()[direction])
   }
@@ -78,6 +76,7 @@ pub fn find_fold(catalog: Catalog, points: [Point]) -> Int? {
     if catalog.folds.find_where(fold => fold.points == image) is some(at) { return at }
   }
 
+  // The catalog has an image of every walk, and all eight have been tried.
   prove not is_walk(points) by {
     if is_walk(points) { symmetry.no_fold_is_missed(catalog, points) }
     prove every other: Symmetry {

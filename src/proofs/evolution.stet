@@ -78,8 +78,8 @@ proof fn tries_still_hold(
   }
 }
 
-// Of two routes to one sequence, the better is still the better after the same step. The count may
-// differ only if one of them is at its start, and that one has no steps to be beaten on.
+// Of two routes to one sequence, the better is still the better after the same step. The step adds
+// as much to each count, unless a route has no steps yet, and nothing is better than that one.
 proof fn step_keeps_the_lead(
   catalog: Catalog,
   journey: Journey,
@@ -144,8 +144,6 @@ proof fn keeps_up(
       unstable_onward(catalog, journey),
       journey.route.changes + [bead],
     )
-    prove other.changes[..steps] == other.changes[..steps - 1] + [bead]
-    prove other.sequences[..steps + 1] == other.sequences[..steps] + [other.sequences[steps]]
     one_more_sequence(catalog, other.sequences[..steps], other.sequences[steps])
     step_keeps_the_lead(
       catalog,
