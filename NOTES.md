@@ -1,7 +1,11 @@
 # Notes
 
 ## Open questions
-None.
+- What should `score SEQUENCE FOLD` say when no fold beats the student's, but others tie with it?
+  The ticket's words are "No fold beats it, so HPPP is stable in this shape." But SPEC.md and rule 4
+  only call a sequence stable if it has exactly one best fold, and `score HPPP` says that it isn't.
+  So that rule is kept, and for a tie the line is "No fold beats it, but 4 folds tie with it, so
+  HPPP isn't stable." Is that the wording that you want? Most sequences have tied best folds.
 
 ## Rules that must always hold
 1. No two beads of a fold are on the same point, and each bead is one grid step from the last.
@@ -18,6 +22,9 @@ None.
    and fewer steps.
 10. With `evolve --all`, every new shape is listed once, and its row agrees with the path that I get
     by asking for that shape.
+11. The contacts that I'm told of are those of the fold that I named, however I rotated or mirrored
+    it.
+12. The folds that are said to beat mine are just those with more contacts.
 
 ## Other rules
 - A fold that's read from its other end is a different fold. So a sequence can tie with its own fold
@@ -30,13 +37,20 @@ None.
 - Folds are listed by their steps, in the order R, U, L, D. `stable` puts the shape with the most
   sequences first, breaks ties by the order of the folds, and lists each shape's sequences
   alphabetically.
+- `score SEQUENCE FOLD` takes any fold of that many beads. It gives that fold's contacts, and then
+  how many folds beat it and the best score. If none does, it says that the sequence is stable in
+  that shape, or else how many other folds tie with it. It names and draws no other fold, and exits
+  with 0 however well the student did.
+- `score` exits with 2 if FOLD isn't a name, is for another number of beads, puts two beads on one
+  point, or comes with `--all`. A refusal says why on standard error, and prints nothing else.
 - `mutate` accepts a sequence that isn't stable, and says which changes make it stable.
 - Of several paths that are otherwise as good, `paths` and `evolve` show the one that changes the
   lowest-numbered bead first, then second, and so on.
 - `evolve` starts from any sequence, and may change a bead more than once. A path's two ends don't
   count among its unstable sequences. If FROM is already at TO, the path has 0 steps.
-- A shape's name may be typed in either case, rotated or mirrored, and is printed as `folds` lists
-  it. The path to it is the best of those to all the sequences that are stable in it.
+- A fold's name may be typed in either case, rotated or mirrored, and is printed and drawn as
+  `folds` lists it.
+- The path to a shape is the best of those to all the sequences that are stable in it.
 - `evolve FROM TO` words each step's effect as `mutate` does, and gives an unstable sequence's shape
   as "none". It draws the first stable sequence, and each later one whose shape differs from the
   last one drawn. With nothing to draw, there's no legend.
@@ -47,6 +61,7 @@ None.
 - `evolve` exits with 1 if TO names a fold that no sequence is stable in. It exits with 2 if TO is
   neither a sequence nor a name, is for another number of beads, puts two beads on one point, or
   comes with `--all`. A refusal says why on standard error, and prints nothing else.
-- What `evolve` prints fits in 80 columns, and comes within a couple of seconds at 14 beads.
+- `evolve` answers within a couple of seconds at 14 beads.
+- Answers fit in 80 columns. The help and the refusals needn't.
 - Drawings are set side by side within 80 columns. They only mark the contacts that score, so
   `folds --draw`, whose beads are all plain, marks none.
