@@ -11,7 +11,7 @@ import ./sequences { Sequence }
 type Command =
   | folds(beads: Length, ListOptions)  // list the distinct folds of a chain
   | stable(beads: Length, ListOptions)  // list the stable sequences, by shape
-  | score(sequence: Sequence, ScoreOptions)  // draw a sequence's best folds
+  | score(sequence: Sequence, fold: Text?, ScoreOptions)  // draw the best folds, or check your own
   | mutate(sequence: Sequence)  // try every single-bead change
   | paths(from: Sequence, to: Sequence?)  // trace the mutations that keep a stable sequence's shape
   | evolve(from: Sequence, to: Text?, EvolveOptions)  // trace how one shape evolves into another
@@ -21,7 +21,7 @@ data ListOptions {
 }
 
 data ScoreOptions {
-  all: Bool,  // show every best fold, however many tie
+  all: Bool,  // without FOLD, show every best fold, however many tie
 }
 
 data EvolveOptions {
@@ -40,7 +40,12 @@ fn run(words: [Str]) -> Text {
   match command {
     :folds(length, options) => report.fold_list(Catalog(length), options.draw)
     :stable(length, options) => report.stable_list(Catalog(length), options.draw)
-    :score(sequence, options) => report.score(Catalog(sequence.length()), sequence, options.all)
+    :score(sequence, none, options) =>
+      report.score(Catalog(sequence.length()), sequence, options.all)
+    :score(sequence, some(name), options) => {
+      if options.all { fail cli.invalid("chains", "--all can't be given with FOLD") }
+      check_fold(sequence, name)
+    }
     :mutate(sequence) => report.mutation_scan(Catalog(sequence.length()), sequence)
     :paths(start, none) => report.all_paths(Catalog(start.length()), start)
     :paths(start, some(goal)) => {
@@ -53,6 +58,19 @@ fn run(words: [Str]) -> Text {
       evolve_to(start, target)
     }
   }
+}
+
+fn check_fold(sequence: Sequence, name: Str) -> Text {
+  points = names.follow(name)
+    else fail cli.invalid("chains", "FOLD has to be the letters R, U, L and D, or - for one bead")
+  if points.size != sequence.length() {
+    fail cli.invalid("chains", "FOLD is for another number of beads than SEQUENCE has")
+  }
+
+  catalog = Catalog(sequence.length())
+  own = names.find_fold(catalog, points)
+    else fail cli.invalid("chains", "FOLD puts two beads on one point")
+  report.own_fold(catalog, sequence, own)
 }
 
 // The target is a sequence or a shape's name. The two have no letter in common.

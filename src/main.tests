@@ -20,21 +20,21 @@ test "the help lists the commands" with scenarios {
   expect_output(each("--help", "-h", "help"), """
     usage: chains COMMAND
     Folds chains of up to 14 beads on a square grid. In a sequence, H is sticky and P is plain.
-      folds BEADS       list the distinct folds of a chain
-      stable BEADS      list the stable sequences, by shape
-      score SEQUENCE    draw a sequence's best folds
-      mutate SEQUENCE   try every single-bead change
-      paths FROM [TO]   trace the mutations that keep a stable sequence's shape
-      evolve FROM [TO]  trace how one shape evolves into another
+      folds BEADS            list the distinct folds of a chain
+      stable BEADS           list the stable sequences, by shape
+      score SEQUENCE [FOLD]  draw the best folds, or check your own
+      mutate SEQUENCE        try every single-bead change
+      paths FROM [TO]        trace the mutations that keep a stable sequence's shape
+      evolve FROM [TO]       trace how one shape evolves into another
       -h, --help
     """)
 }
 
 test "a command has help of its own" with scenarios {
   expect_output(each("score --help", "help score"), """
-    usage: chains score [options] SEQUENCE
-    draw a sequence's best folds
-      --all  show every best fold, however many tie
+    usage: chains score [options] SEQUENCE [FOLD]
+    draw the best folds, or check your own
+      --all  without FOLD, show every best fold, however many tie
       -h, --help
     """)
 }
@@ -125,6 +125,139 @@ test "a bad sequence is refused" with scenarios {
     2,
     "SEQUENCE has to be 1 to 14 letters, each H (sticky) or P (plain) (see --help)",
   )
+}
+
+test "score checks a student's fold, and gives no other away" with scenarios {
+  expect_output(
+    "score HPPH RRR",
+    """
+      HPPH has 0 contacts in RRR.
+      1 fold beats it, and the best score is 1 contact.
+
+      RRR
+      ●1───○2───○3───●4
+
+      ● sticky (H)   ○ plain (P)   ── bond   ·· contact
+      """,
+  )
+}
+
+test "score takes a fold in any case and position, and says when it's the shape" with scenarios {
+  expect_output(
+    "score hhpphpppphp ddlullurru",
+    """
+      HHPPHPPPPHP has 3 contacts in RRULUULDDL.
+      No fold beats it, so HHPPHPPPPHP is stable in this shape.
+
+      RRULUULDDL
+           ○8───○7
+           │    │
+           ○9   ○6
+           │    │
+      ○11──●10··●5───○4
+           :    :    │
+           ●1───●2───○3
+
+      ● sticky (H)   ○ plain (P)   ── bond   ·· contact
+      """,
+  )
+}
+
+test "score draws the contacts of a fold that's nearly the best" with scenarios {
+  expect_output(
+    "score HHPPHPPPPHP RRULLLDDRR",
+    """
+      HHPPHPPPPHP has 2 contacts in RRULLLDDRR.
+      1 fold beats it, and the best score is 3 contacts.
+
+      RRULLLDDRR
+      ○7───○6───●5───○4
+      │         :    │
+      ○8   ●1───●2───○3
+      │    :
+      ○9───●10──○11
+
+      ● sticky (H)   ○ plain (P)   ── bond   ·· contact
+      """,
+  )
+}
+
+test "score counts the folds that beat one of 14 beads" with scenarios {
+  expect_output(
+    "score HPHPPHPHHPHHPH RRRRRRRRRULUU",
+    """
+      HPHPPHPHHPHHPH has 1 contact in RRRRRRRRRULUU.
+      23,800 folds beat it, and the best score is 6 contacts.
+
+      RRRRRRRRRULUU
+                                              ●14
+                                              │
+                                              ○13
+                                              │
+                                              ●12──●11
+                                              :    │
+      ●1───○2───●3───○4───○5───●6───○7───●8───●9───○10
+
+      ● sticky (H)   ○ plain (P)   ── bond   ·· contact
+      """,
+  )
+}
+
+test "a single bead is stable in its one fold" with scenarios {
+  expect_output(
+    "score H -",
+    """
+      H has 0 contacts in -.
+      No fold beats it, so H is stable in this shape.
+
+      -
+      ●1
+
+      ● sticky (H)   ○ plain (P)   ── bond   ·· contact
+      """,
+  )
+}
+
+test "an unbeaten fold doesn't make a sequence stable if others tie with it" with scenarios {
+  expect_output(
+    "score HPPP RUL",
+    """
+      HPPP has 0 contacts in RUL.
+      No fold beats it, but 4 folds tie with it, so HPPP isn't stable.
+
+      RUL
+      ○4───○3
+           │
+      ●1───○2
+
+      ● sticky (H)   ○ plain (P)   ── bond   ·· contact
+      """,
+  )
+}
+
+test "a fold may tie with just itself run backwards" with scenarios {
+  with_tool(() => {
+    expect run_command("score HHHPPHPH {each("RURULLD", "RUULDLD")}").stdout.lines()[1]
+      == "No fold beats it, but 1 fold ties with it, so HHHPPHPH isn't stable."
+  })
+}
+
+test "score says what's wrong with a fold" with scenarios {
+  (arguments, message): (Str, Str) = each(
+    ("HPPH RUX", "FOLD has to be the letters R, U, L and D, or - for one bead"),
+    ("HPPH HPPH", "FOLD has to be the letters R, U, L and D, or - for one bead"),
+    ("H ''", "FOLD has to be the letters R, U, L and D, or - for one bead"),
+    ("HPPH RU", "FOLD is for another number of beads than SEQUENCE has"),
+    ("HPPH RRRRRRRRRRRRRRRR", "FOLD is for another number of beads than SEQUENCE has"),
+    ("HPPH -", "FOLD is for another number of beads than SEQUENCE has"),
+    ("H R", "FOLD is for another number of beads than SEQUENCE has"),
+    ("HPPHH RULD", "FOLD puts two beads on one point"),
+    ("HPH RL", "FOLD puts two beads on one point"),
+    ("HPPH RUL --all", "--all can't be given with FOLD"),
+    ("--all HPPH RUL", "--all can't be given with FOLD"),
+  )
+
+  expect_refusal("score {arguments}", 2, "{message} (see --help)")
 }
 
 test "mutate lists each change, and draws the new shapes" with scenarios {
@@ -569,6 +702,7 @@ test "the exit code is 3 if the output can't be written" {
     "folds 4",
     "stable 4",
     "score HPPH",
+    "score HPPH RRR",
     "mutate HPPH",
     "paths HPPH",
     "evolve PPPP",

@@ -92,6 +92,34 @@ pub fn score(catalog: Catalog, sequence: Sequence, shows_all: Bool) -> Text {
   out
 }
 
+// Says how the student's fold did, without giving any other away. `own` is its place in the
+// catalog.
+pub fn own_fold(catalog: Catalog, sequence: Sequence, own: Int) -> Text {
+  fold = catalog.folds[own]
+  contacts = scoring.score(fold, sequence).with_noun("contact")
+  var out = "{sequence} has {contacts} in {fold.name()}.\n{standing(catalog, sequence, own)}\n"
+  out.add("\n{figures([panel([fold.name()], fold, sequence)])}")
+  out
+}
+
+fn standing(catalog: Catalog, sequence: Sequence, own: Int) -> Text {
+  contacts = scoring.score(catalog.folds[own], sequence)
+  better = catalog.folds.count(fold => scoring.score(fold, sequence) > contacts)
+  best = scoring.best_folds(catalog, sequence)
+  if better > 0 {
+    beat = better.with_noun("fold beats", "folds beat")
+    return "{beat} it, and the best score is {best.score.with_noun("contact")}."
+  }
+
+  if best.shape() == own {
+    return "No fold beats it, so {sequence} is stable in this shape."
+  }
+
+  // Being unbeaten isn't enough, since a stable sequence has exactly one best fold.
+  tie = (best.folds.size - 1).with_noun("fold ties", "folds tie")
+  "No fold beats it, but {tie} with it, so {sequence} isn't stable."
+}
+
 pub fn mutation_scan(catalog: Catalog, sequence: Sequence) -> Text {
   claim gives_verdict(result, sequence, is_stable(catalog, sequence))
 

@@ -5,8 +5,8 @@ set -eux
 
 # Runs every command on the standard output that it's given, and expects this exit code and message.
 expect_loss() {
-  for command in "folds 4" "folds 14" "stable 4" "score HPPH" "mutate HPPH" "paths HPPH" \
-      "paths HPPH HHHH" "evolve PPPP" "evolve HPPH PPPP" "--help" "score --help"; do
+  for command in "folds 4" "folds 14" "stable 4" "score HPPH" "score HPPH RRR" "mutate HPPH" \
+      "paths HPPH" "paths HPPH HHHH" "evolve PPPP" "evolve HPPH PPPP" "--help" "score --help"; do
     code=0
     "$PROGRAM" $command 2> errors || code=$?
     test $code = "$1"
