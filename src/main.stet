@@ -3,9 +3,11 @@ import cli
 import io
 import system
 import ./folds { Catalog, Length }
+import ./lattice { is_walk, lists_contacts }
 import ./names
 import ./report
 import ./sequences { Sequence }
+import ./symmetry { Symmetry }
 
 // Folds chains of up to 14 beads on a square grid. In a sequence, H is sticky and P is plain.
 type Command =
@@ -61,6 +63,19 @@ fn run(words: [Str]) -> Text {
 }
 
 fn check_fold(sequence: Sequence, name: Str) -> Text {
+  // Every fold of that many beads is accepted, and nothing else is.
+  claim succeeds
+    == (names.follow(name) is some(typed) and typed.size == sequence.length() and is_walk(typed))
+
+  // The page is about a fold with just the contacts that the name has, as it was typed.
+  claim if succeeds and names.follow(name) is some(typed) {
+    any at, fold in Catalog(sequence.length()).folds {
+      lists_contacts(fold.contacts, typed)
+        and (any symmetry: Symmetry { symmetry.maps(typed, fold.points) })
+        and result == report.own_fold(Catalog(sequence.length()), sequence, at)
+    }
+  }
+
   points = names.follow(name)
     else fail cli.invalid("chains", "FOLD has to be the letters R, U, L and D, or - for one bead")
   if points.size != sequence.length() {

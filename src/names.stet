@@ -1,6 +1,6 @@
 // Finds the fold that a student names, however it's rotated or mirrored.
 import ./folds { Catalog, spells }
-import ./lattice { Point, is_walk, origin }
+import ./lattice { Point, is_walk, lists_contacts, origin }
 import ./symmetry { Symmetry }
 
 // Returns the points that a name visits from the origin, or none if it isn't a name. They may
@@ -65,6 +65,9 @@ pub fn find_fold(catalog: Catalog, points: [Point]) -> Int? {
     0 <= at < catalog.folds.size
       and any symmetry: Symmetry { symmetry.maps(points, catalog.folds[at].points) }
   }
+
+  // Rotating or mirroring a fold neither makes a contact nor breaks one.
+  claim if result is some(at) { lists_contacts(catalog.folds[at].contacts, points) }
 
   for way in 0..8 {
     invariant every tried in 0..way {
