@@ -1,11 +1,7 @@
 # Notes
 
 ## Open questions
-- What should `score SEQUENCE FOLD` say when no fold beats the student's, but others tie with it?
-  The ticket's words are "No fold beats it, so HPPP is stable in this shape." But SPEC.md and rule 4
-  only call a sequence stable if it has exactly one best fold, and `score HPPP` says that it isn't.
-  So that rule is kept, and for a tie the line is "No fold beats it, but 4 folds tie with it, so
-  HPPP isn't stable." Is that the wording that you want? Most sequences have tied best folds.
+None.
 
 ## Rules that must always hold
 1. No two beads of a fold are on the same point, and each bead is one grid step from the last.
