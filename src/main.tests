@@ -1,6 +1,7 @@
 // These tests run the real main on a simulated machine.
 import system { FakeEnv, FakeLog, FakeStdout }
 import server/scenarios { CommandResult, run_command }
+import ./model
 
 fn with_tool(scene: fn()) { scenarios.run(main, autostart: false, scene) }
 
@@ -67,6 +68,53 @@ test "the other commands' help ends with their options" with scenarios {
   with_tool(() => {
     help = run_command(request).stdout
     expect help.starts_with("usage: chains {command} ") and help.ends_with("\n  -h, --help\n")
+  })
+}
+
+// Tries each command that the help lists, so that a new one is found too.
+fn commands_that_take_names() -> List<Text> {
+  rows = run_command("--help").stdout.lines().filter(line => line.starts_with("  "))
+  commands = rows.map(row => copy row.trim().cut(' ').0)
+  found = commands.filter(command => run_command("{command} HPPH RUL").exit_code == 0)
+  expect found.has("score") and found.has("evolve")
+  found
+}
+
+// Names a drawing as a student would, who knows nothing but what this help says.
+fn name_by_help(help: Str, points: [(Int, Int)]) -> Text {
+  expect help.contains("a letter for each step") and help.contains("start its name at bead 1")
+  var name = ""
+  for bead in 1..points.size {
+    (from, to) = (points[bead - 1], points[bead])
+    direction = match (to.0 - from.0, to.1 - from.1) {
+      (1, 0) => "right"
+      (0, 1) => "up"
+      (-1, 0) => "left"
+      else => "down"
+    }
+
+    (before, some(_)) = help.cut_text(" ({direction})") else panic("no letter for {direction}")
+    name.add(before.last_bytes(1))
+  }
+
+  name
+}
+
+test "a name that follows a command's help is taken as the fold that was drawn" with scenarios {
+  beads = each(2..=6)
+  listed = Map.of(model.listed_folds(beads), name => (model.class_of(name), name))
+  with_tool(() => {
+    for command in commands_that_take_names() {
+      help = run_command("{command} --help").stdout
+      for walk in model.walks(beads) {
+        name = name_by_help(help, model.points_of(walk))
+        answer = run_command("{command} {"H".repeat(beads)} {name}")
+
+        // The first line names the fold, even if it's to say that no sequence is stable in it.
+        first_line = (answer.stdout + answer.stderr).lines()[0].trim_suffix(".")
+        expect answer.exit_code != 2 and first_line.words().has(listed[model.class_of(walk)])
+      }
+    }
   })
 }
 
