@@ -21,6 +21,7 @@ None.
 11. The contacts that I'm told of are those of the fold that I named, however I rotated or mirrored
     it.
 12. The folds that are said to beat mine are just those with more contacts.
+13. A name that I write as the help says is taken as the fold that I drew.
 
 ## Other rules
 - A fold that's read from its other end is a different fold. So a sequence can tie with its own fold
@@ -30,6 +31,8 @@ None.
   among those that tie.
 - A sequence may be typed in either case, and is printed in capitals.
 - A single bead's fold has no steps, and is named `-`.
+- The main help, and that of `score` and of `evolve`, end by saying how to name a fold. The other
+  commands' help doesn't. The program never guesses or warns that a name starts from the wrong end.
 - Folds are listed by their steps, in the order R, U, L, D. `stable` puts the shape with the most
   sequences first, breaks ties by the order of the folds, and lists each shape's sequences
   alphabetically.

@@ -32,11 +32,24 @@ data EvolveOptions {
 
 Command is cli.Cli
 
+const naming_help = """
+  score's FOLD names a fold. evolve's TO names a fold, or is a sequence.
+  A name has a letter for each step: R (right), U (up), L (left) or D (down).
+  So 4 beads take 3 letters, as in RUL, and one bead's fold is named -.
+  You may rotate or mirror a fold, but always start its name at bead 1.
+  """
+
+// `command` is empty for the main help.
+fn help_page(command: Str, lines: [LogLine]) -> Text {
+  usage = lines.map(line => "{line}\n").join("")
+  if command is "" | "score" | "evolve" { "{usage}\n{naming_help}\n" } else { usage }
+}
+
 // Returns what to print for a command line, which may be the help.
 fn run(words: [Str]) -> Text {
   command = cli.parse<Command>("chains", words) catch e {
     if e.reason is not :help { fail e }
-    return e.help.map(line => "{line}\n").join("")
+    return help_page(e.command, e.help)
   }
 
   match command {

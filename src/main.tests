@@ -314,6 +314,44 @@ test "an unbeaten fold doesn't make a sequence stable if others tie with it" wit
   )
 }
 
+test "one fold that ties is worded in the singular" with scenarios {
+  expect_output(
+    "score HPPHH RULL",
+    """
+      HPPHH has 1 contact in RULL.
+      No fold beats it, but 1 fold ties with it, so HPPHH isn't stable.
+
+      RULL
+      ●5───●4───○3
+           :    │
+           ●1───○2
+
+      ● sticky (H)   ○ plain (P)   ── bond   ·· contact
+      """,
+  )
+}
+
+test "the best shape, named from its last bead, is just another fold" with scenarios {
+  expect_output(
+    "score HHPPHPPPPHP RUURDDRDLL",
+    """
+      HHPPHPPPPHP has 0 contacts in RUURDDRDLL.
+      852 folds beat it, and the best score is 3 contacts.
+
+      RUURDDRDLL
+           ○4───●5
+           │    │
+           ○3   ○6
+           │    │
+      ●1───●2   ○7───○8
+                     │
+           ○11──●10──○9
+
+      ● sticky (H)   ○ plain (P)   ── bond   ·· contact
+      """,
+  )
+}
+
 test "a fold may tie with just itself run backwards" with scenarios {
   with_tool(() => {
     expect run_command("score HHHPPHPH {each("RURULLD", "RUULDLD")}").stdout.lines()[1]
