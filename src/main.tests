@@ -364,10 +364,6 @@ test "score says what's wrong with a fold" with scenarios {
     ("HPPH RUX", "FOLD has to be the letters R, U, L and D, or - for one bead"),
     ("HPPH HPPH", "FOLD has to be the letters R, U, L and D, or - for one bead"),
     ("H ''", "FOLD has to be the letters R, U, L and D, or - for one bead"),
-    ("HPPH RU", "FOLD is for another number of beads than SEQUENCE has"),
-    ("HPPH RRRRRRRRRRRRRRRR", "FOLD is for another number of beads than SEQUENCE has"),
-    ("HPPH -", "FOLD is for another number of beads than SEQUENCE has"),
-    ("H R", "FOLD is for another number of beads than SEQUENCE has"),
     ("HPPHH RULD", "FOLD puts two beads on one point"),
     ("HPH RL", "FOLD puts two beads on one point"),
     ("HPPH RUL --all", "--all can't be given with FOLD"),
@@ -737,10 +733,6 @@ test "evolve says what's wrong with its target" with scenarios {
     ("HPPH HPPX", "TO has to be 1 to 14 letters H or P, or a shape's name"),
     ("HPPH RUH", "TO has to be 1 to 14 letters H or P, or a shape's name"),
     ("HPPH HHHHHHHHHHHHHHH", "TO has to be 1 to 14 letters H or P, or a shape's name"),
-    ("HPPH RU", "TO names a shape for another number of beads than FROM has"),
-    ("HPPH RRRRRRRRRRRRRRRR", "TO names a shape for another number of beads than FROM has"),
-    ("HPPH -", "TO names a shape for another number of beads than FROM has"),
-    ("H R", "TO names a shape for another number of beads than FROM has"),
     ("HPPHPH RULDD", "TO puts two beads on one point"),
     ("HPH RL", "TO puts two beads on one point"),
     ("HPPH HHHH --all", "--all can't be given with TO"),
@@ -748,6 +740,20 @@ test "evolve says what's wrong with its target" with scenarios {
   )
 
   expect_refusal("evolve {arguments}", 2, "{message} (see --help)")
+}
+
+test "a name of the wrong length is refused with what the sequence needs" with scenarios {
+  (arguments, needs): (Str, Str) = each(
+    ("HPPH RULL", "4 beads is named by 3 letters, one for each step from bead 1"),
+    ("HPPH RU", "4 beads is named by 3 letters, one for each step from bead 1"),
+    ("HPPH RRRRRRRRRRRRRRRR", "4 beads is named by 3 letters, one for each step from bead 1"),
+    ("HPPH -", "4 beads is named by 3 letters, one for each step from bead 1"),
+    ("HPHPHPHH RRULULDD", "8 beads is named by 7 letters, one for each step from bead 1"),
+    ("HP RU", "2 beads is named by 1 letter, one for each step from bead 1"),
+    ("H R", "1 bead is named -"),
+  )
+
+  expect_refusal("{each("score", "evolve")} {arguments}", 2, "a fold of {needs} (see --help)")
 }
 
 test "evolve shows the new shapes that tie for fewest unstable sequences" with scenarios {
