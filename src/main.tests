@@ -93,7 +93,7 @@ fn name_by_help(help: Str, points: [(Int, Int)]) -> Text {
       else => "down"
     }
 
-    (before, some(_)) = help.cut_text(" ({direction})") else panic("no letter for {direction}")
+    (before, some(_)) = help.cut_text(" ({direction})") else panic("a letter is missing")
     name.add(before.last_bytes(1))
   }
 
@@ -754,6 +754,37 @@ test "a name of the wrong length is refused with what the sequence needs" with s
   )
 
   expect_refusal("{each("score", "evolve")} {arguments}", 2, "a fold of {needs} (see --help)")
+}
+
+// Returns the name of a straight fold that's as long as the refusal asks for.
+fn name_by_refusal(refusal: Str) -> Text {
+  if refusal.contains(" is named - ") { return "-" }
+  (_, some(needs)) = refusal.cut_text(" is named by ") else panic("no length is given")
+  "R".repeat(needs.cut(' ').0.to_int() else panic("the length isn't a number"))
+}
+
+test "every name of the wrong length is told a length that's then accepted" with scenarios {
+  beads = each(1..=14)
+  sequence = "H".repeat(beads)
+  with_tool(() => {
+    for command in commands_that_take_names() {
+      var retries = Set<Text>()
+      for steps in 0..=16 {
+        if steps == beads - 1 { continue }
+
+        // From 4 steps on, this also puts two beads on one point.
+        name = if steps == 0 { "-" } else { "RULDRULDRULDRULD"[..steps] }
+        refusal = run_command("{command} {sequence} {name}")
+        expect refusal.exit_code == 2 and refusal.stdout.is_empty()
+        _ = retries.add(name_by_refusal(refusal.stderr))
+      }
+
+      // evolve exits with 1 if it accepts a fold, but no sequence is stable in it.
+      for name in retries {
+        expect run_command("{command} {sequence} {name}").exit_code is 0 | 1
+      }
+    }
+  })
 }
 
 test "evolve shows the new shapes that tie for fewest unstable sequences" with scenarios {
