@@ -22,6 +22,7 @@ None.
     it.
 12. The folds that are said to beat mine are just those with more contacts.
 13. A name that I write as the help says is taken as the fold that I drew.
+14. If my name is the wrong length, I'm told the length that would be accepted.
 
 ## Other rules
 - A fold that's read from its other end is a different fold. So a sequence can tie with its own fold
@@ -42,6 +43,9 @@ None.
   with 0 however well the student did.
 - `score` exits with 2 if FOLD isn't a name, is for another number of beads, puts two beads on one
   point, or comes with `--all`. A refusal says why on standard error, and prints nothing else.
+- If a name is for another number of beads, `score` and `evolve` say how many letters the sequence
+  needs, or that one bead's fold is named `-`. They say that even if the name also puts two beads on
+  one point, but not if it's empty, has other letters or comes with `--all`.
 - `mutate` accepts a sequence that isn't stable, and says which changes make it stable.
 - Of several paths that are otherwise as good, `paths` and `evolve` show the one that changes the
   lowest-numbered bead first, then second, and so on.

@@ -91,9 +91,7 @@ fn check_fold(sequence: Sequence, name: Str) -> Text {
 
   points = names.follow(name)
     else fail cli.invalid("chains", "FOLD has to be the letters R, U, L and D, or - for one bead")
-  if points.size != sequence.length() {
-    fail cli.invalid("chains", "FOLD is for another number of beads than SEQUENCE has")
-  }
+  if points.size != sequence.length() { fail wrong_name_length(sequence.length()) }
 
   catalog = Catalog(sequence.length())
   own = names.find_fold(catalog, points)
@@ -110,14 +108,22 @@ fn evolve_to(start: Sequence, target: Str) -> Text {
 
   points = names.follow(target)
     else fail cli.invalid("chains", "TO has to be 1 to 14 letters H or P, or a shape's name")
-  if points.size != start.length() {
-    fail cli.invalid("chains", "TO names a shape for another number of beads than FROM has")
-  }
+  if points.size != start.length() { fail wrong_name_length(start.length()) }
 
   catalog = Catalog(start.length())
   shape = names.find_fold(catalog, points)
     else fail cli.invalid("chains", "TO puts two beads on one point")
   report.evolution_to_shape(catalog, start, shape)
+}
+
+// Refuses a name that's for another number of beads, by saying what this many need.
+fn wrong_name_length(beads: Length) -> cli.Error {
+  if beads == 1 { return cli.invalid("chains", "a fold of 1 bead is named -") }
+  letters = system.unquoted_line((beads - 1).with_noun("letter"))
+  cli.invalid(
+    "chains",
+    "a fold of {beads} beads is named by {letters}, one for each step from bead 1",
+  )
 }
 
 fn check_lengths(start: Sequence, goal: Sequence) {
