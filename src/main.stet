@@ -101,6 +101,17 @@ fn check_fold(sequence: Sequence, name: Str) -> Text {
 
 // The target is a sequence or a shape's name. The two have no letter in common.
 fn evolve_to(start: Sequence, target: Str) -> Text {
+  // A name is only ever taken as the fold that it spells from bead 1, rotated or mirrored.
+  claim before report.evolution_to_shape(catalog, _, shape) {
+    names.follow(target) is some(typed)
+      and any symmetry: Symmetry { symmetry.maps(typed, catalog.folds[shape].points) }
+  }
+
+  // No fold of that many beads is refused as a mistake.
+  claim if names.follow(target) is some(typed) and typed.size == start.length() and is_walk(typed) {
+    report.evolution_to_shape called
+  }
+
   if Sequence.read(target) is some(goal) {
     check_lengths(start, goal)
     return report.evolution_to_sequence(Catalog(start.length()), start, goal)
