@@ -152,6 +152,27 @@ test "folds draws them on request" with scenarios {
   )
 }
 
+test "drawings that don't fit in 80 columns start a new row" with scenarios {
+  expect_output(
+    "folds 4 --draw",
+    """
+      A chain of 4 beads has 5 distinct folds.
+
+      RRR                  RRU                  RUR                  RUU
+      ○1───○2───○3───○4              ○4              ○3───○4              ○4
+                                     │               │                    │
+                           ○1───○2───○3         ○1───○2                   ○3
+                                                                          │
+                                                                     ○1───○2
+
+      RUL
+      ○4───○3
+           │
+      ○1───○2
+      """,
+  )
+}
+
 test "a single bead has one fold" with scenarios {
   expect_output("folds 1", "A chain of 1 bead has 1 distinct fold.\n\n-")
 }
@@ -172,6 +193,51 @@ test "score finds a stable sequence's fold" with scenarios {
       ●1───○2
 
       ● sticky (H)   ○ plain (P)   ── bond   ·· contact
+      """,
+  )
+}
+
+test "score draws each of a longer shape's contacts" with scenarios {
+  expect_output(
+    "score HHPPHPPPPHP",
+    """
+      HHPPHPPPPHP is stable: it has one best fold, with 3 contacts.
+
+      RRULUULDDL
+           ○8───○7
+           │    │
+           ○9   ○6
+           │    │
+      ○11──●10··●5───○4
+           :    :    │
+           ●1───●2───○3
+
+      ● sticky (H)   ○ plain (P)   ── bond   ·· contact
+      """,
+  )
+}
+
+test "score draws six of the folds that tie" with scenarios {
+  expect_output(
+    "score PPHPH",
+    """
+      PPHPH isn't stable: 13 folds tie for best, with 0 contacts.
+
+      RRRR                      RRRU                      RRUR
+      ○1───○2───●3───○4───●5                   ●5                   ○4───●5
+                                               │                    │
+                                ○1───○2───●3───○4         ○1───○2───●3
+
+      RRUU                      RRUL                      RURR
+                ●5                   ●5───○4                   ●3───○4───●5
+                │                         │                    │
+                ○4              ○1───○2───●3              ○1───○2
+                │
+      ○1───○2───●3
+
+      ● sticky (H)   ○ plain (P)   ── bond   ·· contact
+
+      Those are the first 6. Add --all to see the rest.
       """,
   )
 }
@@ -410,6 +476,48 @@ test "mutate lists each change, and draws the new shapes" with scenarios {
   )
 }
 
+test "mutate tries each of 14 beads" with scenarios {
+  expect_output(
+    "mutate PHPPHHPHPPPPHP",
+    """
+      PHPPHHPHPPPPHP is stable: it has one best fold, with 4 contacts.
+
+      Bead  Change  Mutant          Contacts  Best folds  Effect
+         1  P → H   HHPPHHPHPPPPHP         4          31  loses stability
+         2  H → P   PPPPHHPHPPPPHP         2         483  loses stability
+         3  P → H   PHHPHHPHPPPPHP         4           5  loses stability
+         4  P → H   PHPHHHPHPPPPHP         4           3  loses stability
+         5  H → P   PHPPPHPHPPPPHP         2         240  loses stability
+         6  H → P   PHPPHPPHPPPPHP         4           1  keeps the shape
+         7  P → H   PHPPHHHHPPPPHP         4           3  loses stability
+         8  H → P   PHPPHHPPPPPPHP         3           8  loses stability
+         9  P → H   PHPPHHPHHPPPHP         4           8  loses stability
+        10  P → H   PHPPHHPHPHPPHP         4           5  loses stability
+        11  P → H   PHPPHHPHPPHPHP         5           1  changes the shape
+        12  P → H   PHPPHHPHPPPHHP         4           1  keeps the shape
+        13  H → P   PHPPHHPHPPPPPP         2         983  loses stability
+        14  P → H   PHPPHHPHPPPPHH         4           9  loses stability
+
+      Of 14 changes: 2 keep the shape, 1 changes the shape, 11 lose stability.
+
+      Original             Bead 11 changed
+      PHPPHHPHPPPPHP       PHPPHHPHPPHPHP
+      RURDRDLDDLUUL        RURDDRDDLULUL
+           ○3───○4              ○3───○4
+           │    │               │    │
+      ○1───●2···●5───●6    ○1───●2···●5
+           :    :    │          :    │
+      ○14──●13··●8───○7    ○14──●13··●6───○7
+           │    │               │    :    │
+           ○12  ○9              ○12──●11··●8
+           │    │                    │    │
+           ○11──○10                  ○10──○9
+
+      ● sticky (H)   ○ plain (P)   ── bond   ·· contact
+      """,
+  )
+}
+
 test "mutate says which change makes a sequence stable, and draws its shape" with scenarios {
   expect_output(
     "mutate HPPP",
@@ -474,6 +582,35 @@ test "paths draws a tree of the changes that keep the shape" with scenarios {
   )
 }
 
+test "the tree has one path to a sequence that several paths reach" with scenarios {
+  expect_output(
+    "paths PHPPHPPHPPH",
+    """
+      PHPPHPPHPPH can reach 6 other sequences without changing shape.
+
+      PHPPHPPHPPH
+      ├─ HHPPHPPHPPH  bead 1: P → H
+      │  └─ HHHPHPPHPPH  bead 3: P → H
+      ├─ PHHPHPPHPPH  bead 3: P → H
+      │  └─ PHHPHPHHPPH  bead 7: P → H
+      ├─ PHPPHPHHPPH  bead 7: P → H
+      └─ PHPPHPPHPHH  bead 10: P → H
+
+      PHPPHPPHPPH
+      RURDRDLDLU
+           ○3───○4
+           │    │
+      ○1───●2···●5───○6
+           :    :    │
+           ●11··●8───○7
+           │    │
+           ○10──○9
+
+      ● sticky (H)   ○ plain (P)   ── bond   ·· contact
+      """,
+  )
+}
+
 test "a deep tree only continues the lines that have a branch below" with scenarios {
   with_tool(() => {
     expect run_command("paths HPPPHPPHHHHHHH").stdout.split_text("\n\n").get(1) == """
@@ -523,6 +660,32 @@ test "paths traces a shortest path between two sequences" with scenarios {
   )
 }
 
+test "a path's drawings may fill all 80 columns" with scenarios {
+  expect_output(
+    "paths hhphpphppHP HPPHHPHPHHP",
+    """
+      HHPHPPHPPHP reaches HPPHHPHPHHP in 3 steps, without changing shape.
+
+      HHPHPPHPPHP
+      HPPHPPHPPHP  bead 2: H → P
+      HPPHHPHPPHP  bead 5: P → H
+      HPPHHPHPHHP  bead 9: P → H
+
+      HHPHPPHPPHP          HPPHPPHPPHP          HPPHHPHPPHP          HPPHHPHPHHP
+      RULULDLDRD           RULULDLDRD           RULULDLDRD           RULULDLDRD
+           ○6───○5              ○6───○5              ○6───●5              ○6───●5
+           │    │               │    │               │    │               │    │
+      ○8───●7···●4───○3    ○8───●7···●4───○3    ○8───●7···●4───○3    ○8───●7···●4───○3
+      │    :    :    │     │    :    :    │     │    :    :    │     │    :    :    │
+      ○9───●10··●1───●2    ○9───●10··●1───○2    ○9───●10··●1───○2    ●9───●10··●1───○2
+           │                    │                    │                    │
+           ○11                  ○11                  ○11                  ○11
+
+      ● sticky (H)   ○ plain (P)   ── bond   ·· contact
+      """,
+  )
+}
+
 test "a path may have no steps, and a sequence no paths" with scenarios {
   with_tool(() => {
     expect run_command("paths HPPH HPPH").stdout.starts_with("HPPH reaches HPPH in 0 steps,")
@@ -540,6 +703,11 @@ test "paths says why two sequences aren't joined" with scenarios {
       "PHHPPHPPHPPPHP PHPPPHPPHHPPHP",
       1,
       "PHHPPHPPHPPPHP and PHPPPHPPHHPPHP have the same shape, but every path between them leaves it",
+    ),
+    (
+      "HHHPPHHPHPPPHP PHPPPHPPHHPPHP",
+      1,
+      "HHHPPHHPHPPPHP and PHPPPHPPHHPPHP have the same shape, but every path between them leaves it",
     ),
     ("HPPH HPPHH", 2, "FROM and TO have to be the same length (see --help)"),
   )
@@ -562,6 +730,27 @@ test "stable lists the sequences of each shape" with scenarios {
       HPPHPH  RULLD
 
       HHPPHH  RRULL
+      """,
+  )
+}
+
+test "shapes with equally many sequences are in the order of the folds" with scenarios {
+  expect_output(
+    "stable 8",
+    """
+      A chain of 8 beads has 7 stable sequences, in 5 shapes.
+
+      HPHPHPHH  RUULLDR
+      HPHPHPPH  RUULLDR
+
+      HHPHPHPH  RULLDDR
+      HPPHPHPH  RULLDDR
+
+      HHPPHPPH  RRULULD
+
+      HPPHPPHH  RULULDD
+
+      HPPHHPPH  RULLLDR
       """,
   )
 }
