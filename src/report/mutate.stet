@@ -1,0 +1,55 @@
+// Words the answer of `mutate`.
+part of report
+
+pub fn mutation_scan(catalog: Catalog, sequence: Sequence) -> Text {
+  claim gives_verdict(result, sequence, is_stable(catalog, sequence))
+
+  best = scoring.best_folds(catalog, sequence)
+  scan = mutations.try_all(catalog, sequence)
+  var out = "{verdict(sequence, best)}\n\n{mutation_table(sequence, scan)}\n{effect_totals(scan)}\n"
+
+  var panels = List<Panel>()
+  if best.shape() is some(shape) {
+    fold = catalog.folds[shape]
+    panels.push(panel(["Original", sequence.text(), fold.name()], fold, sequence))
+  }
+
+  for bead, mutation in scan {
+    if mutation.best.shape() is some(shape) and mutation.effect is not :keeps {
+      fold = catalog.folds[shape]
+      caption: List<Text> = ["Bead {bead + 1} changed", mutation.mutant.text(), fold.name()]
+      panels.push(panel(caption, fold, mutation.mutant))
+    }
+  }
+
+  if not panels.is_empty() { out.add("\n{figures(panels)}") }
+  out
+}
+
+fn mutation_table(sequence: Sequence, scan: [Mutation]) -> Text {
+  var rows: List<List<Text>> = [["Bead", "Change", "Mutant", "Contacts", "Best folds", "Effect"]]
+  for bead, mutation in scan {
+    rows.push([
+      "{bead + 1}",
+      change(sequence, mutation.mutant, bead),
+      mutation.mutant.text(),
+      "{mutation.best.score}",
+      mutation.best.folds.size.with_commas(),
+      mutation.effect.description,
+    ])
+  }
+
+  unicode.format_table(rows, [:right, :left, :left, :right, :right])
+}
+
+fn effect_totals(scan: [Mutation]) -> Text {
+  var totals = List<Text>()
+  for effect in Effect.all {
+    count = scan.count(mutation => mutation.effect == effect)
+    if count > 0 {
+      totals.push(count.with_noun(effect.description, effect.plural))
+    }
+  }
+
+  "Of {scan.size.with_noun("change")}: {totals.join(", ")}."
+}
