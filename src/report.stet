@@ -15,10 +15,21 @@ import ./survey
 // Why `paths` or `evolve` has no path to show.
 pub data NoPath { reason: Text }
 
-fn panel(take caption: List<Text>, fold: Fold, sequence: Sequence) -> Panel {
+// A picture, captioned with the fold's name.
+fn fold_panel(fold: Fold, sequence: Sequence) -> Panel {
+  caption: List<Text> = [fold.name()]
   Panel { lines: caption + drawing.picture(fold, sequence) }
 }
 
+// A picture, captioned with any title, then the sequence, and then the fold's name.
+fn sequence_panel(fold: Fold, sequence: Sequence, title: Str? = none) -> Panel {
+  var caption = List<Text>()
+  if title is some(line) { caption.push(line) }
+  caption.push(sequence.text())
+  Panel { lines: caption + fold_panel(fold, sequence).lines }
+}
+
+// Sets the panels side by side, above the legend.
 fn figures(panels: [Panel]) -> Text { "{drawing.gallery(panels)}\n{drawing.legend}\n" }
 
 // The page opens with the sequence, and then says whether it's stable.

@@ -72,8 +72,7 @@ fn shape_changes(catalog: Catalog, route: Route) -> List<Panel> {
   var panels = List<Panel>(), last_drawn: Int? = none
   for at, sequence in route.sequences {
     if scoring.shape_of(catalog, sequence) is some(shape) and last_drawn != shape {
-      fold = catalog.folds[shape]
-      panels.push(panel(["Step {at}", sequence.text(), fold.name()], fold, sequence))
+      panels.push(sequence_panel(catalog.folds[shape], sequence, "Step {at}"))
       last_drawn = shape
     }
   }
@@ -97,7 +96,7 @@ pub fn new_shapes(catalog: Catalog, start: Sequence, shows_all: Bool) -> Text {
     fold = catalog.folds[arrival.shape]
     route = arrival.journey.route
     rows.push([fold.name(), "{arrival.journey.unstable}", "{route.changes.size}", "{route.end()}"])
-    panels.push(panel([route.end().text(), fold.name()], fold, route.end()))
+    panels.push(sequence_panel(fold, route.end()))
   }
 
   out.add("\n{unicode.format_table(rows, [:left, :right, :right])}\n{figures(panels)}")

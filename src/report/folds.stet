@@ -6,7 +6,7 @@ pub fn fold_list(catalog: Catalog, draws: Bool) -> Text {
   var out = "A chain of {catalog.length.with_noun("bead", "beads")} has {count}.\n\n"
   if draws {
     plain = Sequence { beads: List.filled(catalog.length, Bead.plain) }
-    out.add(drawing.gallery(catalog.folds.map(fold => panel([fold.name()], fold, plain))))
+    out.add(drawing.gallery(catalog.folds.map(fold => fold_panel(fold, plain))))
   } else {
     for fold in catalog.folds { out.add("{fold.name()}\n") }
   }

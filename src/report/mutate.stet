@@ -10,15 +10,12 @@ pub fn mutation_scan(catalog: Catalog, sequence: Sequence) -> Text {
 
   var panels = List<Panel>()
   if best.shape() is some(shape) {
-    fold = catalog.folds[shape]
-    panels.push(panel(["Original", sequence.text(), fold.name()], fold, sequence))
+    panels.push(sequence_panel(catalog.folds[shape], sequence, "Original"))
   }
 
   for bead, mutation in scan {
     if mutation.best.shape() is some(shape) and mutation.effect is not :keeps {
-      fold = catalog.folds[shape]
-      caption: List<Text> = ["Bead {bead + 1} changed", mutation.mutant.text(), fold.name()]
-      panels.push(panel(caption, fold, mutation.mutant))
+      panels.push(sequence_panel(catalog.folds[shape], mutation.mutant, "Bead {bead + 1} changed"))
     }
   }
 

@@ -16,7 +16,7 @@ pub fn all_paths(catalog: Catalog, start: Sequence) -> Text {
       + branches(network.routes, network.routes[0], "")
   }
 
-  out.add("\n{figures([panel([start.text(), fold.name()], fold, start)])}")
+  out.add("\n{figures([sequence_panel(fold, start)])}")
   out
 }
 
@@ -58,7 +58,7 @@ pub fn one_path(catalog: Catalog, start: Sequence, goal: Sequence) -> Text {
   var out = "{start} reaches {goal} in {steps}, without changing shape.\n\n{start}\n"
   for at in 0..route.changes.size { out.add("{step(route, at)}\n") }
 
-  panels = route.sequences.map(sequence => panel([sequence.text(), fold.name()], fold, sequence))
+  panels = route.sequences.map(sequence => sequence_panel(fold, sequence))
   out.add("\n{figures(panels)}")
   out
 }

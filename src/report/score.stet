@@ -10,7 +10,7 @@ pub fn score(catalog: Catalog, sequence: Sequence, shows_all: Bool) -> Text {
   best = scoring.best_folds(catalog, sequence)
   var out = "{verdict(sequence, best)}\n\n"
   shown = if shows_all { best.folds[..] } else { best.folds.first_items(best_folds_shown) }
-  panels = shown.map(at => panel([catalog.folds[at].name()], catalog.folds[at], sequence))
+  panels = shown.map(at => fold_panel(catalog.folds[at], sequence))
   out.add(figures(panels))
   if shown.size < best.folds.size {
     out.add("\nThose are the first {shown.size}. Add --all to see the rest.\n")
@@ -32,7 +32,7 @@ pub fn own_fold(catalog: Catalog, sequence: Sequence, own: Int) -> Text {
   fold = catalog.folds[own]
   contacts = scoring.score(fold, sequence).with_noun("contact")
   var out = "{sequence} has {contacts} in {fold.name()}.\n{standing(catalog, sequence, own)}\n"
-  out.add("\n{figures([panel([fold.name()], fold, sequence)])}")
+  out.add("\n{figures([fold_panel(fold, sequence)])}")
   out
 }
 

@@ -24,7 +24,5 @@ pub fn stable_list(catalog: Catalog, draws: Bool) -> Text {
 }
 
 fn family_panel(fold: Fold, members: [Sequence]) -> Panel {
-  Panel {
-    lines: panel([fold.name()], fold, members[0]).lines + members.map(member => member.text()),
-  }
+  Panel { lines: fold_panel(fold, members[0]).lines + members.map(member => member.text()) }
 }
