@@ -50,6 +50,7 @@ fn verdict(sequence: Sequence, best: Best) -> Text {
   "{sequence} isn't stable: {best.folds.size.with_commas()} folds tie for best, with {contacts}."
 }
 
-fn change(from: Sequence, to: Sequence, bead: Int) -> Text {
+// Returns "H → P" or "P → H".
+fn describe_change(from: Sequence, to: Sequence, bead: Int) -> Text {
   "{from.beads[bead].letter} → {to.beads[bead].letter}"
 }

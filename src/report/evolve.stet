@@ -15,7 +15,8 @@ pub fn evolution_to_shape(catalog: Catalog, start: Sequence, shape: Int) -> Text
 fn journey_page(catalog: Catalog, journey: Journey, target: Str) -> Text {
   route = journey.route
   steps = route.changes.size.with_noun("step")
-  var out = "{route.sequences[0]} reaches {target} in {steps}, via {unstable(journey.unstable)}.\n"
+  var out =
+    "{route.sequences[0]} reaches {target} in {steps}, via {describe_unstable(journey.unstable)}.\n"
   out.add("\n{unicode.format_table(step_rows(catalog, route), [:right, :right])}")
 
   panels = shape_changes(catalog, route)
@@ -23,7 +24,7 @@ fn journey_page(catalog: Catalog, journey: Journey, target: Str) -> Text {
   out
 }
 
-fn unstable(count: Int) -> Text {
+fn describe_unstable(count: Int) -> Text {
   if count == 0 { "no unstable sequences" } else { count.with_noun("unstable sequence") }
 }
 
@@ -53,7 +54,7 @@ fn step_rows(catalog: Catalog, route: Route) -> List<List<Text>> {
     rows.push([
       "{at + 1}",
       "{bead + 1}",
-      change(route.sequences[at], route.sequences[at + 1], bead),
+      describe_change(route.sequences[at], route.sequences[at + 1], bead),
       route.sequences[at + 1].text(),
       shape_name(catalog, shapes[at + 1]),
       mutations.effect_of(shapes[at], shapes[at + 1]).description,
@@ -87,7 +88,7 @@ pub fn new_shapes(catalog: Catalog, start: Sequence, shows_all: Bool) -> Text {
   fewest = arrivals[0].journey.unstable
   shown = arrivals.filter(arrival => shows_all or arrival.journey.unstable == fewest)
   most = shown[shown.size - 1].journey.unstable
-  via = if most == 0 { unstable(0) } else { "at most {unstable(most)}" }
+  via = if most == 0 { describe_unstable(0) } else { "at most {describe_unstable(most)}" }
   var out = "{start} can reach {shown.size.with_noun("new shape")}, via {via}.\n"
 
   var rows: List<List<Text>> = [["Shape", "Unstable", "Steps", "Arrives as"]]

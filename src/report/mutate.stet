@@ -28,7 +28,7 @@ fn mutation_table(sequence: Sequence, scan: [Mutation]) -> Text {
   for bead, mutation in scan {
     rows.push([
       "{bead + 1}",
-      change(sequence, mutation.mutant, bead),
+      describe_change(sequence, mutation.mutant, bead),
       mutation.mutant.text(),
       "{mutation.best.score}",
       mutation.best.folds.size.with_commas(),

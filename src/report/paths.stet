@@ -28,17 +28,18 @@ fn branches(all: [Route], parent: Route, indent: Str) -> Text {
   var out = ""
   for i, child in children {
     (twig, below) = if i == children.size - 1 { ("└─ ", "   ") } else { ("├─ ", "│  ") }
-    out.add("{indent}{twig}{step(child, depth)}\n")
+    out.add("{indent}{twig}{describe_step(child, depth)}\n")
     out.add(branches(all, child, "{indent}{below}"))
   }
 
   out
 }
 
-fn step(route: Route, at: Int) -> Text {
+// Returns a line such as "HHPH  bead 2: P → H".
+fn describe_step(route: Route, at: Int) -> Text {
   bead = route.changes[at]
   mutant = route.sequences[at + 1]
-  "{mutant}  bead {bead + 1}: {change(route.sequences[at], mutant, bead)}"
+  "{mutant}  bead {bead + 1}: {describe_change(route.sequences[at], mutant, bead)}"
 }
 
 pub fn one_path(catalog: Catalog, start: Sequence, goal: Sequence) -> Text {
@@ -56,7 +57,7 @@ pub fn one_path(catalog: Catalog, start: Sequence, goal: Sequence) -> Text {
 
   steps = route.changes.size.with_noun("step")
   var out = "{start} reaches {goal} in {steps}, without changing shape.\n\n{start}\n"
-  for at in 0..route.changes.size { out.add("{step(route, at)}\n") }
+  for at in 0..route.changes.size { out.add("{describe_step(route, at)}\n") }
 
   panels = route.sequences.map(sequence => sequence_panel(fold, sequence))
   out.add("\n{figures(panels)}")
