@@ -14,12 +14,13 @@ pub fn evolution_to_shape(catalog: Catalog, start: Sequence, shape: Int) -> Text
 
 fn journey_page(catalog: Catalog, journey: Journey, target: Str) -> Text {
   route = journey.route
+  shapes = route.sequences.map(sequence => scoring.shape_of(catalog, sequence))
   steps = route.changes.size.with_noun("step")
   var out =
     "{route.sequences[0]} reaches {target} in {steps}, via {describe_unstable(journey.unstable)}.\n"
-  out.add("\n{unicode.format_table(step_rows(catalog, route), [:right, :right])}")
+  out.add("\n{unicode.format_table(step_rows(catalog, route, shapes), [:right, :right])}")
 
-  panels = shape_changes(catalog, route)
+  panels = shape_changes(catalog, route, shapes)
   if not panels.is_empty() { out.add("\n{figures(panels)}") }
   out
 }
@@ -36,7 +37,15 @@ spec fn gives_shape(cell: Str, catalog: Catalog, sequence: Sequence) -> Bool {
 }
 
 // Returns the headings, a row for the start, and a row for each step.
-fn step_rows(catalog: Catalog, route: Route) -> List<List<Text>> {
+fn step_rows(catalog: Catalog, route: Route, shapes: [Int?]) -> List<List<Text>> {
+  // shapes[at] is the shape of the route's sequences[at], or none if that isn't stable.
+  proved require shapes.size == route.sequences.size
+  proved require every at, sequence in route.sequences {
+    every winner: Int {
+      (shapes[at] == winner) == wins_alone(catalog, sequence, winner)
+    }
+  }
+
   claim result.size == route.sequences.size + 1
   claim every at, sequence in route.sequences {
     result[at + 1].size == 6
@@ -44,7 +53,6 @@ fn step_rows(catalog: Catalog, route: Route) -> List<List<Text>> {
       and gives_shape(result[at + 1][4], catalog, sequence)
   }
 
-  shapes = route.sequences.map(sequence => scoring.shape_of(catalog, sequence))
   var rows: List<List<Text>> = [
     ["Step", "Bead", "Change", "Sequence", "Shape", "Effect"],
     ["0", "", "", route.sequences[0].text(), shape_name(catalog, shapes[0]), "start"],
@@ -69,10 +77,10 @@ fn shape_name(catalog: Catalog, shape: Int?) -> Text {
 }
 
 // Draws the first stable sequence, and each later one whose shape isn't the last that was drawn.
-fn shape_changes(catalog: Catalog, route: Route) -> List<Panel> {
+fn shape_changes(catalog: Catalog, route: Route, shapes: [Int?]) -> List<Panel> {
   var panels = List<Panel>(), last_drawn: Int? = none
   for at, sequence in route.sequences {
-    if scoring.shape_of(catalog, sequence) is some(shape) and last_drawn != shape {
+    if shapes[at] is some(shape) and last_drawn != shape {
       panels.push(sequence_panel(catalog.folds[shape], sequence, "Step {at}"))
       last_drawn = shape
     }
