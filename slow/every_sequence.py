@@ -13,8 +13,10 @@ import subprocess
 import sys
 
 sys.path.insert(0, str(pathlib.Path(__file__).resolve().parent.parent / "test"))
-from reports import best, check_mutate, check_paths, check_score, sequences, shape, shortest_paths
-from solver import run
+from reports import check_mutate, check_paths, check_score
+from support.inputs import sequences
+from support.pages import run
+from support.solver import best, shape, shortest_paths
 
 
 def check_refusal(operands, reason):
@@ -53,6 +55,8 @@ def check(sequence, stable):
 for beads in range(1, 15):
     # The workers are forked after this has solved every sequence, so they share its answers.
     everything = sequences([beads])
+    for sequence in everything:
+        best(sequence)
     stable = [sequence for sequence in everything if shape(sequence)]
     with multiprocessing.get_context("fork").Pool() as pool:
         pool.starmap(check, [(sequence, stable) for sequence in everything], chunksize=16)

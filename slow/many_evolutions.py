@@ -12,8 +12,9 @@ import random
 import sys
 
 sys.path.insert(0, str(pathlib.Path(__file__).resolve().parent.parent / "test"))
-from evolution import check_start, solve
-from reports import sequences
+from evolution import check_start
+from support.inputs import sequences
+from support.solver import solve
 
 for beads in range(1, 15):
     # The workers are forked after this length is solved, so they share its answers.

@@ -3,48 +3,12 @@
 
 It starts from every sequence of up to 6 beads, and from one or two of each longer length.
 """
-import functools
-import heapq
 import os
 import random
 
-from pages import LEGEND, check_page, picture
-from reports import LONGER, effect, sequences
-from solver import find_folds, find_shapes, mutants, noun, run
-
-# The letters that R, U, L and D become, in each rotation and reflection.
-PLACINGS = ["RULD", "ULDR", "LDRU", "DRUL", "RDLU", "DLUR", "LURD", "URDL"]
-
-
-@functools.cache
-def solve(beads):
-    """Returns the shape of each stable sequence, and those shapes in the order of the folds."""
-    folds = find_folds(beads)
-    shapes = find_shapes(beads, folds)
-    stable_folds = set(shapes.values())
-    return shapes, [name for name in folds if name in stable_folds]
-
-
-def shape(sequence):
-    return solve(len(sequence))[0].get(sequence)
-
-
-@functools.lru_cache(1)
-def best_paths(start):
-    """Maps each sequence and each shape to (unstable sequences, steps, beads, sequences)."""
-    paths, waiting = {}, [(0, 0, (), (start,))]
-    while waiting:
-        _, steps, beads, path = best = heapq.heappop(waiting)
-        if path[-1] in paths:
-            continue
-        paths[path[-1]] = best
-        if shape(path[-1]):
-            paths.setdefault(shape(path[-1]), best)
-        unstable = sum(not shape(sequence) for sequence in path[1:])
-        for bead, mutant in enumerate(mutants(path[-1])):
-            if mutant not in paths:
-                heapq.heappush(waiting, (unstable, steps + 1, (*beads, bead), (*path, mutant)))
-    return paths
+from support.inputs import LONGER, retype, sequences
+from support.pages import LEGEND, check_page, effect, noun, run, stable_panel
+from support.solver import best_paths, shape, solve
 
 
 def via(count, bound=""):
@@ -55,10 +19,6 @@ def table(rows, alignments):
     widths = [max(len(str(cell)) for cell in column) for column in zip(*rows)]
     cells = [[f"{c:{a}{w}}" for c, a, w in zip(row, alignments, widths)] for row in rows]
     return "".join("  ".join(row).rstrip() + "\n" for row in cells)
-
-
-def panel(sequence):
-    return [sequence, shape(sequence), *picture(shape(sequence), sequence)]
 
 
 def check(command, text, panels, note=""):
@@ -79,7 +39,7 @@ def check_path(start, target, typed):
 
     stable = [(step, sequence) for step, sequence in enumerate(path) if shape(sequence)]
     panels = [
-        [f"Step {step}", *panel(sequence)]
+        [f"Step {step}", *stable_panel(sequence)]
         for at, (step, sequence) in enumerate(stable)
         if at == 0 or shape(sequence) != shape(stable[at - 1][1])
     ]
@@ -102,7 +62,7 @@ def check_new_shapes(start):
         text += table([["Shape", "Unstable", "Steps", "Arrives as"], *rows], "<>><")
         hidden = len(names) - len(shown)
         note = f"\nAdd --all to see {noun(hidden, 'more shape')}.\n" if hidden else ""
-        check(command, text, [panel(row[-1]) for row in rows], note)
+        check(command, text, [stable_panel(row[-1]) for row in rows], note)
 
 
 def check_start(start, most_targets):
@@ -111,8 +71,7 @@ def check_start(start, most_targets):
     rng = random.Random(start)
     names = solve(len(start))[1]
     for name in rng.sample(names, min(most_targets, len(names))):
-        letters = rng.choice([str.upper, str.lower])(rng.choice(PLACINGS))
-        check_path(start, name, name.translate(str.maketrans("RULD", letters)))
+        check_path(start, name, retype(name, rng))
 
     goals = sequences([len(start)])
     for goal in rng.sample(goals, min(most_targets, len(goals))):

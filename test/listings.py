@@ -1,14 +1,14 @@
 #!/usr/bin/env python3
 """Compares all that `folds` and `stable` print with the solver, at every length."""
-from pages import check_page, picture
-from solver import find_folds, find_shapes, noun, run
+from support.pages import check_page, fold_panel, noun, run
+from support.solver import find_folds, find_shapes
 
 
 def check_folds(beads, folds):
     heading = f"A chain of {noun(beads, 'bead')} has {noun(len(folds), 'distinct fold')}.\n\n"
     assert run("folds", str(beads)) == heading + "".join(f"{name}\n" for name in folds), beads
 
-    panels = [[name, *picture(name, "P" * beads)] for name in folds]
+    panels = [fold_panel(name, "P" * beads) for name in folds]
     check_page(f"folds {beads} --draw", heading, panels, after="")
 
 
@@ -30,7 +30,7 @@ def check_stable(beads, folds):
     listing = "".join("\n" + "".join(f"{s}  {name}\n" for s in members) for name, members in families)
     assert run("stable", str(beads)) == heading + listing, beads
 
-    panels = [[name, *picture(name, members[0]), *members] for name, members in families]
+    panels = [[*fold_panel(name, members[0]), *members] for name, members in families]
     note = "\nEach shape is drawn with the first of its sequences.\n\n"
     check_page(f"stable {beads} --draw", heading + note, panels)
 

@@ -2,7 +2,8 @@
 """Runs each command of the built program on 14 beads, and compares it with a separate solver."""
 import collections
 
-from solver import STEPS, find_folds, find_shapes, mutants, run
+from support.pages import run
+from support.solver import STEPS, find_folds, find_shapes, mutants
 
 BEADS = 14
 

@@ -4,21 +4,11 @@
 It tries every fold of every sequence of up to 6 beads. For some sequences of each longer length, it
 tries a fold with each score that they can have. Names are typed in a random case and position.
 """
-import collections
 import random
 
-from evolution import PLACINGS
-from pages import LEGEND, picture
-from reports import LONGER, folds_by_contacts, sequences
-from solver import noun, run
-
-
-def folds_by_score(sequence):
-    names = collections.defaultdict(list)
-    for contacts, group in folds_by_contacts(len(sequence)).items():
-        score = sum(sequence[i] == sequence[j] == "H" for i, j in contacts)
-        names[score] += [name for _, name in group]
-    return names
+from support.inputs import LONGER, retype, sequences
+from support.pages import LEGEND, fold_panel, noun, run
+from support.solver import folds_by_score
 
 
 def standing(sequence, score, names):
@@ -32,10 +22,9 @@ def standing(sequence, score, names):
 
 
 def check_fold(sequence, name, score, names, rng):
-    letters = rng.choice([str.upper, str.lower])(rng.choice(PLACINGS))
-    typed = name.translate(str.maketrans("RULD", letters))
+    typed = retype(name, rng)
     lines = [f"{sequence} has {noun(score, 'contact')} in {name}.", standing(sequence, score, names)]
-    lines += ["", name, *picture(name, sequence)]
+    lines += ["", *fold_panel(name, sequence)]
     page = run("score", sequence, typed)
     assert page == "\n".join(lines) + "\n" + LEGEND, f"score {sequence} {typed} prints\n{page}"
     assert all(len(line) <= 80 for line in page.splitlines()), page

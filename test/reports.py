@@ -4,21 +4,10 @@
 It tries every sequence of up to 8 beads, and some of each longer length.
 """
 import collections
-import functools
-import itertools
 
-from pages import LEGEND, check_page, picture
-from solver import find_folds, mutants, noun, run
-
-# Each longer length has a stable sequence, and one that a single change makes stable.
-LONGER = """
-    HHHPHPPHP       HHPHHPPHP
-    HPPHPPHPPH      HHHHPPHPPH
-    HHHPHPHPPHP     HHHHPHHPHPH
-    HPPHPPPPHPPH    HHHPHPHHHPPH
-    HHPHPPHPHPPHP   HPPHPHPHPHPPH
-    HPPHPHPPHPHPPH  HHHPPHPPHPPPHH
-""".split()
+from support.inputs import LONGER, sequences
+from support.pages import LEGEND, check_page, effect, fold_panel, noun, run, stable_panel
+from support.solver import best, mutants, shape, shortest_paths
 
 EFFECTS = {
     "keeps the shape": "keep the shape",
@@ -29,31 +18,6 @@ EFFECTS = {
 }
 
 
-@functools.cache
-def folds_by_contacts(beads):
-    """Folds with the same contacts score alike. Each is kept with its place in the listing."""
-    groups = collections.defaultdict(list)
-    for at, (name, contacts) in enumerate(find_folds(beads).items()):
-        groups[frozenset(contacts)].append((at, name))
-    return groups
-
-
-@functools.cache
-def best(sequence):
-    """Returns the highest score, and the names of the folds that reach it."""
-    groups = folds_by_contacts(len(sequence))
-    sticky = set(itertools.combinations([i for i, bead in enumerate(sequence) if bead == "H"], 2))
-    scores = [len(sticky & contacts) for contacts in groups]
-    most = max(scores)
-    tied = [fold for group, score in zip(groups.values(), scores) if score == most for fold in group]
-    return most, [name for _, name in sorted(tied)]
-
-
-def shape(sequence):
-    _, names = best(sequence)
-    return names[0] if len(names) == 1 else None
-
-
 def verdict(sequence):
     most, names = best(sequence)
     if shape(sequence):
@@ -61,12 +25,8 @@ def verdict(sequence):
     return f"{sequence} isn't stable: {len(names):,} folds tie for best, with {noun(most, 'contact')}.\n\n"
 
 
-def stable_panel(sequence):
-    return [sequence, shape(sequence), *picture(shape(sequence), sequence)]
-
-
 def score_panels(sequence, names):
-    return [[name, *picture(name, sequence)] for name in names]
+    return [fold_panel(name, sequence) for name in names]
 
 
 def check_score(sequence):
@@ -77,14 +37,6 @@ def check_score(sequence):
 
 def check_score_all(sequence):
     check_page(f"score {sequence} --all", verdict(sequence), score_panels(sequence, best(sequence)[1]))
-
-
-def effect(before, after):
-    if not before:
-        return "becomes stable" if after else "stays unstable"
-    if not after:
-        return "loses stability"
-    return "keeps the shape" if before == after else "changes the shape"
 
 
 def check_mutate(sequence):
@@ -107,22 +59,6 @@ def check_mutate(sequence):
         check_page(f"mutate {sequence}", text + "\n", panels)
     else:
         assert run("mutate", sequence) == text, sequence
-
-
-def shortest_paths(start):
-    """Of several shortest paths, this keeps the one that changes the lowest-numbered bead first."""
-    paths, frontier = {start: []}, [start]
-    while frontier:
-        steps = [
-            (paths[sequence] + [(bead, mutant)], mutant)
-            for sequence in frontier
-            for bead, mutant in enumerate(mutants(sequence))
-            if mutant not in paths and shape(mutant) == shape(start)
-        ]
-        for path, mutant in sorted(steps):
-            paths.setdefault(mutant, path)
-        frontier = {mutant for _, mutant in steps}
-    return paths
 
 
 def step_line(bead, mutant):
@@ -157,10 +93,6 @@ def check_paths(start):
         text += f"\n{start}\n" + "".join(step_line(*step) for step in path)
         panels = [stable_panel(start)] + [stable_panel(mutant) for _, mutant in path]
         check_page(f"paths {start} {goal}", text + "\n", panels)
-
-
-def sequences(sizes):
-    return ["".join(beads) for size in sizes for beads in itertools.product("HP", repeat=size)]
 
 
 if __name__ == "__main__":

@@ -1,9 +1,23 @@
-"""Checks a page of output against the text and the drawings that it should have."""
+"""Builds the pieces that several commands' pages have, and checks a page that the program prints."""
+import os
 import re
+import subprocess
 
-from solver import STEPS, run
+from .solver import STEPS, shape
 
 LEGEND = "\n● sticky (H)   ○ plain (P)   ── bond   ·· contact\n"
+
+
+def noun(count, singular, plural=None):
+    return f"{count:,} {singular if count == 1 else plural or singular + 's'}"
+
+
+def effect(before, after):
+    if not before:
+        return "becomes stable" if after else "stays unstable"
+    if not after:
+        return "loses stability"
+    return "keeps the shape" if before == after else "changes the shape"
 
 
 def picture(name, sequence):
@@ -28,6 +42,19 @@ def picture(name, sequence):
         lines[row] = lines[row].ljust(column) + label.ljust(5, link(i, beads.get((x + 1, y)), "─", "·"))
         lines[row + 1] = lines[row + 1].ljust(column) + link(i, beads.get((x, y - 1)), "│", ":")
     return [line.rstrip() for line in lines[:-1]]
+
+
+def fold_panel(name, sequence):
+    return [name, *picture(name, sequence)]
+
+
+def stable_panel(sequence):
+    return [sequence, *fold_panel(shape(sequence), sequence)]
+
+
+def run(*arguments):
+    command = [os.environ["PROGRAM"], *arguments]
+    return subprocess.run(command, check=True, capture_output=True, encoding="utf-8").stdout
 
 
 def read_panels(gallery):
