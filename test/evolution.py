@@ -21,14 +21,6 @@ def table(rows, alignments):
     return "".join("  ".join(row).rstrip() + "\n" for row in cells)
 
 
-def check(command, text, panels, note=""):
-    assert all(len(line) <= 80 for line in (text + note).splitlines()), command
-    if panels:
-        check_page(command, text + "\n", panels, LEGEND + note)
-    else:
-        assert run(*command.split()) == text, command
-
-
 def check_path(start, target, typed):
     unstable, steps, beads, path = best_paths(start)[target]
     rows = [["Step", "Bead", "Change", "Sequence", "Shape", "Effect"]]
@@ -44,7 +36,7 @@ def check_path(start, target, typed):
         if at == 0 or shape(sequence) != shape(stable[at - 1][1])
     ]
     text = f"{start} reaches {target} in {noun(steps, 'step')}, {via(unstable)}.\n\n"
-    check(f"evolve {start} {typed}", text + table(rows, ">><<<<"), panels)
+    check_page(f"evolve {start} {typed}", text + table(rows, ">><<<<"), panels)
 
 
 def check_new_shapes(start):
@@ -54,7 +46,7 @@ def check_new_shapes(start):
     easiest = [name for name in names if paths[name][0] == paths[names[0]][0]]
     for command, shown in (f"evolve {start}", easiest), (f"evolve {start} --all", names):
         if not names:
-            check(command, f"{start} has no new shape to reach.\n", [])
+            check_page(command, f"{start} has no new shape to reach.\n")
             continue
         most = max(paths[name][0] for name in shown)
         text = f"{start} can reach {noun(len(shown), 'new shape')}, {via(most, 'at most ')}.\n\n"
@@ -62,7 +54,7 @@ def check_new_shapes(start):
         text += table([["Shape", "Unstable", "Steps", "Arrives as"], *rows], "<>><")
         hidden = len(names) - len(shown)
         note = f"\nAdd --all to see {noun(hidden, 'more shape')}.\n" if hidden else ""
-        check(command, text, [stable_panel(row[-1]) for row in rows], note)
+        check_page(command, text, [stable_panel(row[-1]) for row in rows], LEGEND + note)
 
 
 def check_start(start, most_targets):

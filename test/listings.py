@@ -1,12 +1,12 @@
 #!/usr/bin/env python3
 """Compares all that `folds` and `stable` print with the solver, at every length."""
-from support.pages import check_page, fold_panel, noun, run
+from support.pages import check_page, fold_panel, noun
 from support.solver import find_folds, find_shapes
 
 
 def check_folds(beads, folds):
-    heading = f"A chain of {noun(beads, 'bead')} has {noun(len(folds), 'distinct fold')}.\n\n"
-    assert run("folds", str(beads)) == heading + "".join(f"{name}\n" for name in folds), beads
+    heading = f"A chain of {noun(beads, 'bead')} has {noun(len(folds), 'distinct fold')}.\n"
+    check_page(f"folds {beads}", heading + "\n" + "".join(f"{name}\n" for name in folds))
 
     panels = [fold_panel(name, "P" * beads) for name in folds]
     check_page(f"folds {beads} --draw", heading, panels, after="")
@@ -16,8 +16,8 @@ def check_stable(beads, folds):
     shapes = find_shapes(beads, folds)
     chain = f"A chain of {noun(beads, 'bead')}"
     if not shapes:
-        for options in [], ["--draw"]:
-            assert run("stable", str(beads), *options) == f"{chain} has no stable sequences.\n", beads
+        for option in "", "--draw":
+            check_page(f"stable {beads} {option}", f"{chain} has no stable sequences.\n")
         return
 
     # The largest family is first, and those of one size are in the order of their folds.
@@ -28,10 +28,10 @@ def check_stable(beads, folds):
 
     heading = f"{chain} has {noun(len(shapes), 'stable sequence')}, in {noun(len(names), 'shape')}.\n"
     listing = "".join("\n" + "".join(f"{s}  {name}\n" for s in members) for name, members in families)
-    assert run("stable", str(beads)) == heading + listing, beads
+    check_page(f"stable {beads}", heading + listing)
 
     panels = [[*fold_panel(name, members[0]), *members] for name, members in families]
-    note = "\nEach shape is drawn with the first of its sequences.\n\n"
+    note = "\nEach shape is drawn with the first of its sequences.\n"
     check_page(f"stable {beads} --draw", heading + note, panels)
 
 

@@ -7,7 +7,7 @@ tries a fold with each score that they can have. Names are typed in a random cas
 import random
 
 from support.inputs import LONGER, retype, sequences
-from support.pages import LEGEND, fold_panel, noun, run
+from support.pages import LEGEND, check_page, fold_panel, noun
 from support.solver import folds_by_score
 
 
@@ -22,12 +22,9 @@ def standing(sequence, score, names):
 
 
 def check_fold(sequence, name, score, names, rng):
-    typed = retype(name, rng)
     lines = [f"{sequence} has {noun(score, 'contact')} in {name}.", standing(sequence, score, names)]
     lines += ["", *fold_panel(name, sequence)]
-    page = run("score", sequence, typed)
-    assert page == "\n".join(lines) + "\n" + LEGEND, f"score {sequence} {typed} prints\n{page}"
-    assert all(len(line) <= 80 for line in page.splitlines()), page
+    check_page(f"score {sequence} {retype(name, rng)}", "\n".join(lines) + "\n" + LEGEND)
 
 
 def check_sequence(sequence, most_folds):

@@ -6,7 +6,7 @@ It tries every sequence of up to 8 beads, and some of each longer length.
 import collections
 
 from support.inputs import LONGER, sequences
-from support.pages import LEGEND, check_page, effect, fold_panel, noun, run, stable_panel
+from support.pages import LEGEND, check_page, effect, fold_panel, noun, stable_panel
 from support.solver import best, mutants, shape, shortest_paths
 
 EFFECTS = {
@@ -21,8 +21,8 @@ EFFECTS = {
 def verdict(sequence):
     most, names = best(sequence)
     if shape(sequence):
-        return f"{sequence} is stable: it has one best fold, with {noun(most, 'contact')}.\n\n"
-    return f"{sequence} isn't stable: {len(names):,} folds tie for best, with {noun(most, 'contact')}.\n\n"
+        return f"{sequence} is stable: it has one best fold, with {noun(most, 'contact')}.\n"
+    return f"{sequence} isn't stable: {len(names):,} folds tie for best, with {noun(most, 'contact')}.\n"
 
 
 def score_panels(sequence, names):
@@ -41,7 +41,7 @@ def check_score_all(sequence):
 
 def check_mutate(sequence):
     width = max(len(sequence), len("Mutant"))
-    text = verdict(sequence) + f"Bead  Change  {'Mutant':{width}}  Contacts  Best folds  Effect\n"
+    text = verdict(sequence) + f"\nBead  Change  {'Mutant':{width}}  Contacts  Best folds  Effect\n"
     panels = [["Original", *stable_panel(sequence)]] if shape(sequence) else []
     counts = collections.Counter()
     for i, mutant in enumerate(mutants(sequence)):
@@ -55,10 +55,7 @@ def check_mutate(sequence):
 
     totals = [noun(counts[one], one, many) for one, many in EFFECTS.items() if counts[one]]
     text += f"\nOf {noun(len(sequence), 'change')}: {', '.join(totals)}.\n"
-    if panels:
-        check_page(f"mutate {sequence}", text + "\n", panels)
-    else:
-        assert run("mutate", sequence) == text, sequence
+    check_page(f"mutate {sequence}", text, panels)
 
 
 def step_line(bead, mutant):
@@ -86,13 +83,13 @@ def check_paths(start):
     else:
         text = f"{start} can reach {noun(len(paths) - 1, 'other sequence')} without changing shape.\n"
         text += f"\n{start}\n{tree(paths.values())}"
-    check_page(f"paths {start}", text + "\n", [stable_panel(start)])
+    check_page(f"paths {start}", text, [stable_panel(start)])
 
     for goal, path in paths.items():
         text = f"{start} reaches {goal} in {noun(len(path), 'step')}, without changing shape.\n"
         text += f"\n{start}\n" + "".join(step_line(*step) for step in path)
         panels = [stable_panel(start)] + [stable_panel(mutant) for _, mutant in path]
-        check_page(f"paths {start} {goal}", text + "\n", panels)
+        check_page(f"paths {start} {goal}", text, panels)
 
 
 if __name__ == "__main__":

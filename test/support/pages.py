@@ -61,14 +61,20 @@ def read_panels(gallery):
     """Cuts a gallery into panels, at the columns where their captions start."""
     for row in gallery.split("\n\n"):
         lines = row.splitlines()
-        assert all(len(line) <= 80 for line in lines), row
         starts = [0] + [gap.end() for gap in re.finditer(" {4,}", lines[0])]
         for start, end in zip(starts, starts[1:] + [None]):
             yield "\n".join(line[start:end].rstrip() for line in lines).rstrip().split("\n")
 
 
-def check_page(command, before, panels, after=LEGEND):
+def check_page(command, text, panels=(), after=LEGEND):
+    """The page is just the text, or if there are panels, the text, a blank line, those and `after`."""
     page = run(*command.split())
+    assert all(len(line) <= 80 for line in page.splitlines()), f"{command} is too wide:\n{page[:3000]}"
+    if not panels:
+        assert page == text, f"{command} should print\n{text[:3000]}\nbut prints\n{page[:3000]}"
+        return
+
+    before = text + "\n"
     assert page.startswith(before), f"{command} should start with\n{before}\nbut prints\n{page[:3000]}"
     assert page.endswith(after), f"{command} should end with\n{after}\nbut prints\n{page[-3000:]}"
 

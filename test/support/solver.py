@@ -20,6 +20,7 @@ def walks(beads, name, points, contacts):
             yield from walks(beads, name + letter, points + [point], contacts + tuple(new))
 
 
+@functools.cache
 def find_folds(beads):
     """Maps the name of each fold to its contacts, in the order R, U, L, D."""
     if beads == 1:
