@@ -13,9 +13,11 @@ import subprocess
 import sys
 
 sys.path.insert(0, str(pathlib.Path(__file__).resolve().parent.parent / "test"))
-from reports import check_mutate, check_paths, check_score
 from support.inputs import sequences
+from support.mutate import check_mutate
 from support.pages import run
+from support.paths import check_paths
+from support.score import check_score
 from support.solver import best, shape, shortest_paths
 
 

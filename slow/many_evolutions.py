@@ -12,7 +12,7 @@ import random
 import sys
 
 sys.path.insert(0, str(pathlib.Path(__file__).resolve().parent.parent / "test"))
-from evolution import check_start
+from support.evolve import check_start
 from support.inputs import sequences
 from support.solver import solve
 

@@ -3,13 +3,20 @@ import os
 import re
 import subprocess
 
-from .solver import STEPS, shape
+from .solver import STEPS, best, shape
 
 LEGEND = "\n● sticky (H)   ○ plain (P)   ── bond   ·· contact\n"
 
 
 def noun(count, singular, plural=None):
     return f"{count:,} {singular if count == 1 else plural or singular + 's'}"
+
+
+def verdict(sequence):
+    most, names = best(sequence)
+    if shape(sequence):
+        return f"{sequence} is stable: it has one best fold, with {noun(most, 'contact')}.\n"
+    return f"{sequence} isn't stable: {len(names):,} folds tie for best, with {noun(most, 'contact')}.\n"
 
 
 def effect(before, after):
