@@ -3,11 +3,9 @@ import cli
 import io
 import system
 import ./folds { Catalog, Length }
-import ./lattice { is_walk, lists_contacts }
-import ./names
+import ./names { is_name, is_name_of }
 import ./report
 import ./sequences { Sequence }
-import ./symmetry { Symmetry }
 
 // Folds chains of up to 14 beads on a square grid. In a sequence, H is sticky and P is plain.
 type Command =
@@ -31,6 +29,12 @@ data EvolveOptions {
 }
 
 Command is cli.Cli
+
+// The commands that take a fold's name, and how their refusals speak of it.
+table NamingCommand | operand: LogLine | not_a_name: LogLine {
+  score             | "FOLD"           | "FOLD has to be the letters R, U, L and D, or - for one bead"
+  evolve            | "TO"             | "TO has to be 1 to 14 letters H or P, or a shape's name"
+}
 
 const naming_help = """
   score's FOLD names a fold. evolve's TO names a fold, or is a sequence.
@@ -58,7 +62,7 @@ fn run(words: [Str]) -> Text {
     :score(sequence, none, options) =>
       report.score(Catalog(sequence.length()), sequence, options.all)
     :score(sequence, some(name), options) => {
-      if options.all { fail cli.invalid("chains", "--all can't be given with FOLD") }
+      if options.all { fail mistake("--all can't be given with FOLD") }
       check_fold(sequence, name)
     }
     :mutate(sequence) => report.mutation_scan(Catalog(sequence.length()), sequence)
@@ -69,79 +73,67 @@ fn run(words: [Str]) -> Text {
     }
     :evolve(start, none, options) => report.new_shapes(Catalog(start.length()), start, options.all)
     :evolve(start, some(target), options) => {
-      if options.all { fail cli.invalid("chains", "--all can't be given with TO") }
+      if options.all { fail mistake("--all can't be given with TO") }
       evolve_to(start, target)
     }
   }
 }
 
 fn check_fold(sequence: Sequence, name: Str) -> Text {
-  // Every fold of that many beads is accepted, and nothing else is.
-  claim succeeds
-    == (names.follow(name) is some(typed) and typed.size == sequence.length() and is_walk(typed))
+  claim succeeds == is_name(name, sequence.length())
 
-  // The page is about a fold with just the contacts that the name has, as it was typed.
-  claim if succeeds and names.follow(name) is some(typed) {
+  // The page is about the fold that was named.
+  claim if succeeds {
     any at, fold in Catalog(sequence.length()).folds {
-      lists_contacts(fold.contacts, typed)
-        and (any symmetry: Symmetry { symmetry.maps(typed, fold.points) })
-        and result == report.own_fold(Catalog(sequence.length()), sequence, at)
+      is_name_of(name, fold) and result == report.own_fold(Catalog(sequence.length()), sequence, at)
     }
   }
 
-  points = names.follow(name)
-    else fail cli.invalid("chains", "FOLD has to be the letters R, U, L and D, or - for one bead")
-  if points.size != sequence.length() { fail wrong_name_length(sequence.length()) }
-
-  catalog = Catalog(sequence.length())
-  own = names.find_fold(catalog, points)
-    else fail cli.invalid("chains", "FOLD puts two beads on one point")
-  report.own_fold(catalog, sequence, own)
+  (catalog, at) = read_name(name, sequence.length(), :score)
+  report.own_fold(catalog, sequence, at)
 }
 
-// The target is a sequence or a shape's name. The two have no letter in common.
+// The target is a sequence or a fold's name. The two have no letter in common.
 fn evolve_to(start: Sequence, target: Str) -> Text {
-  // A name is only ever taken as the fold that it spells from bead 1, rotated or mirrored.
-  claim before report.evolution_to_shape(catalog, _, shape) {
-    names.follow(target) is some(typed)
-      and any symmetry: Symmetry { symmetry.maps(typed, catalog.folds[shape].points) }
-  }
+  claim if is_name(target, start.length()) { report.evolution_to_shape called }
 
-  // No fold of that many beads is refused as a mistake.
-  claim if names.follow(target) is some(typed) and typed.size == start.length() and is_walk(typed) {
-    report.evolution_to_shape called
-  }
+  // The search is for the fold that was named.
+  claim before report.evolution_to_shape(catalog, _, at) { is_name_of(target, catalog.folds[at]) }
 
   if Sequence.read(target) is some(goal) {
     check_lengths(start, goal)
     return report.evolution_to_sequence(Catalog(start.length()), start, goal)
   }
 
-  points = names.follow(target)
-    else fail cli.invalid("chains", "TO has to be 1 to 14 letters H or P, or a shape's name")
-  if points.size != start.length() { fail wrong_name_length(start.length()) }
+  (catalog, at) = read_name(target, start.length(), :evolve)
+  report.evolution_to_shape(catalog, start, at)
+}
 
-  catalog = Catalog(start.length())
-  shape = names.find_fold(catalog, points)
-    else fail cli.invalid("chains", "TO puts two beads on one point")
-  report.evolution_to_shape(catalog, start, shape)
+// Returns the catalog of that many beads, and the place in it of the fold that was named. A catalog
+// takes a moment to make, so the mistakes that don't need one are refused first.
+fn read_name(name: Str, beads: Length, command: NamingCommand) -> (Catalog, Int) {
+  points = names.follow(name) else fail mistake(command.not_a_name)
+  if points.size != beads { fail wrong_name_length(beads) }
+
+  catalog = Catalog(beads)
+  at = names.find_fold(catalog, points)
+    else fail mistake("{command.operand} puts two beads on one point")
+  (catalog, at)
 }
 
 // Refuses a name that's for another number of beads, by saying what this many need.
 fn wrong_name_length(beads: Length) -> cli.Error {
-  if beads == 1 { return cli.invalid("chains", "a fold of 1 bead is named -") }
+  if beads == 1 { return mistake("a fold of 1 bead is named -") }
   letters = system.unquoted_line((beads - 1).with_noun("letter"))
-  cli.invalid(
-    "chains",
-    "a fold of {beads} beads is named by {letters}, one for each step from bead 1",
-  )
+  mistake("a fold of {beads} beads is named by {letters}, one for each step from bead 1")
 }
 
 fn check_lengths(start: Sequence, goal: Sequence) {
-  if goal.length() != start.length() {
-    fail cli.invalid("chains", "FROM and TO have to be the same length")
-  }
+  if goal.length() != start.length() { fail mistake("FROM and TO have to be the same length") }
 }
+
+// Refuses the command line, as `cli.parse` does for the mistakes that it finds itself.
+fn mistake(message: LogLine) -> cli.Error { cli.invalid("chains", message) }
 
 fn main() -> u8 {
   // Everything is printed by the call that notices lost output, and 0 means that it succeeded.

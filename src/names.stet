@@ -1,7 +1,20 @@
 // Finds the fold that a student names, however it's rotated or mirrored.
-import ./folds { Catalog, spells }
+import ./folds { Catalog, Fold, spells }
 import ./lattice { Point, is_walk, lists_contacts, origin }
 import ./symmetry { Symmetry }
+
+// The text names some fold of that many beads.
+pub spec fn is_name(name: Str, beads: Int) -> Bool {
+  follow(name) is some(typed) and typed.size == beads and is_walk(typed)
+}
+
+// The fold is the one that the name spells from bead 1, rotated or mirrored, and it has just the
+// contacts that the name has as it was typed.
+pub spec fn is_name_of(name: Str, fold: Fold) -> Bool {
+  follow(name) is some(typed)
+    and (any symmetry: Symmetry { symmetry.maps(typed, fold.points) })
+    and lists_contacts(fold.contacts, typed)
+}
 
 // Returns the points that a name visits from the origin, or none if it isn't a name. They may
 // repeat.
