@@ -43,10 +43,12 @@ const naming_help = """
   You may rotate or mirror a fold, but always start its name at bead 1.
   """
 
-// `command` is empty for the main help.
+// A page says how to write a name if it shows an operand that takes one. Those are the pages of the
+// naming commands, and the main help, which lists every command. `command` is empty for that one.
 fn help_page(command: Str, lines: [LogLine]) -> Text {
   usage = lines.map(line => "{line}\n").join("")
-  if command is "" | "score" | "evolve" { "{usage}\n{naming_help}\n" } else { usage }
+  shows_a_name = command.is_empty() or NamingCommand.from_name(command) is not none
+  if shows_a_name { "{usage}\n{naming_help}\n" } else { usage }
 }
 
 // Returns what to print for a command line, which may be the help.
