@@ -30,10 +30,10 @@ data EvolveOptions {
 
 Command is cli.Cli
 
-// The commands that take a fold's name, and how their refusals speak of it.
-table NamingCommand | operand: LogLine | not_a_name: LogLine {
-  score             | "FOLD"           | "FOLD has to be the letters R, U, L and D, or - for one bead"
-  evolve            | "TO"             | "TO has to be 1 to 14 letters H or P, or a shape's name"
+// The commands that take a fold's name, with the operand's name and what it may be, for refusals.
+table NamingCommand | operand: LogLine | allowed: LogLine {
+  score             | "FOLD"           | "the letters R, U, L and D, or - for one bead"
+  evolve            | "TO"             | "1 to 14 letters H or P, or a shape's name"
 }
 
 const naming_help = """
@@ -114,7 +114,7 @@ fn evolve_to(start: Sequence, target: Str) -> Text {
 // Returns the catalog of that many beads, and the place in it of the fold that was named. A catalog
 // takes a moment to make, so the mistakes that don't need one are refused first.
 fn read_name(name: Str, beads: Length, command: NamingCommand) -> (Catalog, Int) {
-  points = names.follow(name) else fail mistake(command.not_a_name)
+  points = names.follow(name) else fail mistake("{command.operand} has to be {command.allowed}")
   if points.size != beads { fail wrong_name_length(beads) }
 
   catalog = Catalog(beads)
