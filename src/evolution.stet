@@ -60,9 +60,9 @@ pub spec fn is_best_into(catalog: Catalog, start: Sequence, shape: Int, journey:
     }
 }
 
-// Some sequence is stable in this fold.
-pub spec fn is_shape(catalog: Catalog, shape: Int) -> Bool {
-  any sequence: Sequence { wins_alone(catalog, sequence, shape) }
+// Some sequence is stable in the fold at this place.
+pub spec fn is_shape(catalog: Catalog, at: Int) -> Bool {
+  any sequence: Sequence { wins_alone(catalog, sequence, at) }
 }
 
 // The better journey has fewer unstable sequences, or else fewer steps, or else changes the
@@ -156,7 +156,7 @@ pub fn to_sequence(catalog: Catalog, start: Sequence, goal: Sequence) -> Journey
 
 // Returns the best journey to each shape that some sequence is stable in.
 fn explore_shapes(catalog: Catalog, start: Sequence) -> Map<Int, Journey> {
-  claim every shape: Int { result.has(shape) == is_shape(catalog, shape) }
+  claim every at: Int { result.has(at) == is_shape(catalog, at) }
   claim every shape, journey in result { is_best_into(catalog, start, shape, journey) }
 
   shapes = survey.shapes(catalog)
@@ -199,14 +199,14 @@ fn explore_shapes(catalog: Catalog, start: Sequence) -> Map<Int, Journey> {
   best
 }
 
-// Returns none if no sequence is stable in the shape.
-pub fn to_shape(catalog: Catalog, start: Sequence, shape: Int) -> Journey? {
+// Returns none if no sequence is stable in the fold at this place.
+pub fn to_fold(catalog: Catalog, start: Sequence, at: Int) -> Journey? {
   require start.beads.size == catalog.length
 
-  claim (result is not none) == is_shape(catalog, shape)
-  claim if result is some(journey) { is_best_into(catalog, start, shape, journey) }
+  claim (result is not none) == is_shape(catalog, at)
+  claim if result is some(journey) { is_best_into(catalog, start, at, journey) }
 
-  explore_shapes(catalog, start).get(shape)
+  explore_shapes(catalog, start).get(at)
 }
 
 // A shape, and the best journey to it.
@@ -218,21 +218,21 @@ pub fn to_new_shapes(catalog: Catalog, start: Sequence) -> List<Arrival> {
   require start.beads.size == catalog.length
 
   // Every new shape is listed once, with the journey that asking for that shape gives.
-  claim every shape: Int {
-    result.any(arrival => arrival.shape == shape)
-      == (is_shape(catalog, shape) and not wins_alone(catalog, start, shape))
+  claim every at: Int {
+    result.any(arrival => arrival.shape == at)
+      == (is_shape(catalog, at) and not wins_alone(catalog, start, at))
   }
 
   claim result.all_distinct(arrival => arrival.shape)
-  claim every arrival in result { to_shape(catalog, start, arrival.shape) == arrival.journey }
+  claim every arrival in result { to_fold(catalog, start, arrival.shape) == arrival.journey }
 
   // The report takes the fewest unstable sequences from the first, and the most from the last.
   claim every i in 1..result.size { result[i - 1].journey.unstable <= result[i].journey.unstable }
 
-  own = shape_of(catalog, start)
+  start_shape = shape_of(catalog, start)
   explore_shapes(catalog, start)
     .map((shape, journey) => Arrival { shape, journey })
-    .filter(arrival => arrival.shape != own)
+    .filter(arrival => arrival.shape != start_shape)
     .sorted_by(
       arrival => (arrival.journey.unstable, arrival.journey.route.changes.size, arrival.shape)
     )

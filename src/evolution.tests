@@ -61,7 +61,7 @@ test "each new shape is listed once, in order, with the path that asking for it 
       .map(row => (row.journey.unstable, row.journey.route.changes.size, row.shape))
       .is_sorted()
     for arrival in arrivals {
-      expect to_shape(catalog, start, arrival.shape) == arrival.journey
+      expect to_fold(catalog, start, arrival.shape) == arrival.journey
     }
   }
 }

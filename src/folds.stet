@@ -152,7 +152,8 @@ fn lengthen(folds: [Fold], length: Int) -> List<Fold> {
   longer
 }
 
-// Every distinct fold of a chain of one length.
+// Every distinct fold of a chain of one length. Other modules know a fold by its place in `folds`,
+// and only call that place a `shape` if the fold is a stable sequence's one best fold.
 pub type Catalog { pub readonly length: Length, pub readonly folds: List<Fold> }
   claim are_all_folds(@folds, @length)
 

@@ -87,20 +87,21 @@ fn check_fold(sequence: Sequence, name: Str) -> Text {
   // The page is about the fold that was named.
   claim if succeeds {
     any at, fold in Catalog(sequence.length()).folds {
-      is_name_of(name, fold) and result == report.own_fold(Catalog(sequence.length()), sequence, at)
+      is_name_of(name, fold)
+        and result == report.named_fold(Catalog(sequence.length()), sequence, at)
     }
   }
 
   (catalog, at) = read_name(name, sequence.length(), :score)
-  report.own_fold(catalog, sequence, at)
+  report.named_fold(catalog, sequence, at)
 }
 
 // The target is a sequence or a fold's name. The two have no letter in common.
 fn evolve_to(start: Sequence, target: Str) -> Text {
-  claim if is_name(target, start.length()) { report.evolution_to_shape called }
+  claim if is_name(target, start.length()) { report.evolution_to_fold called }
 
   // The search is for the fold that was named.
-  claim before report.evolution_to_shape(catalog, _, at) { is_name_of(target, catalog.folds[at]) }
+  claim before report.evolution_to_fold(catalog, _, at) { is_name_of(target, catalog.folds[at]) }
 
   if Sequence.read(target) is some(goal) {
     check_lengths(start, goal)
@@ -108,7 +109,7 @@ fn evolve_to(start: Sequence, target: Str) -> Text {
   }
 
   (catalog, at) = read_name(target, start.length(), :evolve)
-  report.evolution_to_shape(catalog, start, at)
+  report.evolution_to_fold(catalog, start, at)
 }
 
 // Returns the catalog of that many beads, and the place in it of the fold that was named. A catalog

@@ -25,9 +25,7 @@ pub data Mutation { mutant: Sequence, best: Best, effect: Effect }
 
 // One fold is the only best fold of both sequences.
 pub spec fn share_a_shape(catalog: Catalog, a: Sequence, b: Sequence) -> Bool {
-  any shape in 0..catalog.folds.size {
-    wins_alone(catalog, a, shape) and wins_alone(catalog, b, shape)
-  }
+  any at in 0..catalog.folds.size { wins_alone(catalog, a, at) and wins_alone(catalog, b, at) }
 }
 
 // Returns a mutation for each bead, in the chain's order.

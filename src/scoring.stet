@@ -26,7 +26,7 @@ pub spec fn wins_alone(catalog: Catalog, sequence: Sequence, winner: Int) -> Boo
 }
 
 pub spec fn is_stable(catalog: Catalog, sequence: Sequence) -> Bool {
-  any shape in 0..catalog.folds.size { wins_alone(catalog, sequence, shape) }
+  any at in 0..catalog.folds.size { wins_alone(catalog, sequence, at) }
 }
 
 // The highest score, and the places in the catalog of the folds that reach it.

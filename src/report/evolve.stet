@@ -5,9 +5,10 @@ pub fn evolution_to_sequence(catalog: Catalog, start: Sequence, goal: Sequence) 
   journey_page(catalog, evolution.to_sequence(catalog, start, goal), goal.text())
 }
 
-pub fn evolution_to_shape(catalog: Catalog, start: Sequence, shape: Int) -> Text {
-  name = catalog.folds[shape].name()
-  journey = evolution.to_shape(catalog, start, shape)
+// Any fold may be asked for, but there's only a path if it's some sequence's shape.
+pub fn evolution_to_fold(catalog: Catalog, start: Sequence, at: Int) -> Text {
+  name = catalog.folds[at].name()
+  journey = evolution.to_fold(catalog, start, at)
     else fail NoPath { reason: "no sequence is stable in {name}" }
   journey_page(catalog, journey, name)
 }

@@ -19,29 +19,28 @@ pub fn score(catalog: Catalog, sequence: Sequence, shows_all: Bool) -> Text {
   out
 }
 
-// Says how the student's fold did, without giving any other away. `own` is its place in the
-// catalog.
-pub fn own_fold(catalog: Catalog, sequence: Sequence, own: Int) -> Text {
-  require sequence.beads.size == catalog.length and 0 <= own < catalog.folds.size
+// Says how the fold that a student named did, without giving any other away.
+pub fn named_fold(catalog: Catalog, sequence: Sequence, at: Int) -> Text {
+  require sequence.beads.size == catalog.length and 0 <= at < catalog.folds.size
 
   claim result.starts_with(
-    "{sequence} has {scoring.score(catalog.folds[own], sequence).with_noun("contact")} in "
-      + "{catalog.folds[own].name()}.\n{standing(catalog, sequence, own)}\n"
+    "{sequence} has {scoring.score(catalog.folds[at], sequence).with_noun("contact")} in "
+      + "{catalog.folds[at].name()}.\n{standing(catalog, sequence, at)}\n"
   )
 
-  fold = catalog.folds[own]
+  fold = catalog.folds[at]
   contacts = scoring.score(fold, sequence).with_noun("contact")
-  var out = "{sequence} has {contacts} in {fold.name()}.\n{standing(catalog, sequence, own)}\n"
+  var out = "{sequence} has {contacts} in {fold.name()}.\n{standing(catalog, sequence, at)}\n"
   out.add("\n{figures([fold_panel(fold, sequence)])}")
   out
 }
 
-fn standing(catalog: Catalog, sequence: Sequence, own: Int) -> Text {
-  require sequence.beads.size == catalog.length and 0 <= own < catalog.folds.size
+fn standing(catalog: Catalog, sequence: Sequence, at: Int) -> Text {
+  require sequence.beads.size == catalog.length and 0 <= at < catalog.folds.size
 
-  spec own_score = scoring.score(catalog.folds[own], sequence)
+  spec named_score = scoring.score(catalog.folds[at], sequence)
   spec best_score = scoring.best_folds(catalog, sequence).score
-  spec beaten_by = catalog.folds.count(fold => scoring.score(fold, sequence) > own_score)
+  spec beaten_by = catalog.folds.count(fold => scoring.score(fold, sequence) > named_score)
   claim if beaten_by == 0 {
     result.starts_with("No fold beats it,")
   } else {
@@ -50,10 +49,10 @@ fn standing(catalog: Catalog, sequence: Sequence, own: Int) -> Text {
   }
 
   // Nobody is told that they've found the shape unless they have, or wrongly that there's none.
-  claim result.ends_with(" is stable in this shape.") == wins_alone(catalog, sequence, own)
+  claim result.ends_with(" is stable in this shape.") == wins_alone(catalog, sequence, at)
   claim if result.ends_with(" isn't stable.") { not is_stable(catalog, sequence) }
 
-  contacts = scoring.score(catalog.folds[own], sequence)
+  contacts = scoring.score(catalog.folds[at], sequence)
   better = catalog.folds.count(fold => scoring.score(fold, sequence) > contacts)
   best = scoring.best_folds(catalog, sequence)
   if better > 0 {
@@ -65,7 +64,7 @@ fn standing(catalog: Catalog, sequence: Sequence, own: Int) -> Text {
     return line
   }
 
-  if best.shape() == own {
+  if best.shape() == at {
     return "No fold beats it, so {sequence} is stable in this shape."
   }
 
