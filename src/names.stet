@@ -1,7 +1,7 @@
 // Finds the fold that a student names, however it's rotated or mirrored.
 import ./folds { Catalog, Fold, spells }
 import ./lattice { Point, is_walk, lists_contacts, origin }
-import ./symmetry { Symmetry }
+import ./proofs/symmetry { Symmetry }
 
 // The text names some fold of that many beads.
 pub spec fn is_name(name: Str, beads: Int) -> Bool {

@@ -1,7 +1,7 @@
 // Proves that a catalog counts rotated and mirrored folds once, and misses none. The catalog itself
 // only promises to have each walk that's in the standard position. Nothing here runs.
-import ./folds { Catalog }
-import ./lattice { Point, is_standard, is_walk, origin }
+import ../folds { Catalog }
+import ../lattice { Point, is_standard, is_walk, origin }
 
 // The eight combinations are the grid's four rotations and its four reflections.
 pub data Symmetry { swaps_axes: Bool, flips_x: Bool, flips_y: Bool }
