@@ -12,7 +12,12 @@ pub type Route { pub readonly sequences: List<Sequence>, pub readonly changes: L
 
 pub fn Route.at(start: Sequence) -> Route { Route { sequences: [start], changes: [] } }
 
-pub fn Route.end(self) -> read Sequence { @sequences[@changes.size] }
+pub fn Route.end(self) -> read Sequence {
+  // The claims about routes call this too, so they'd share any slip in it.
+  claim result == @sequences[@sequences.size - 1]
+
+  @sequences[@changes.size]
+}
 
 pub fn Route.extended(self, bead: Int) -> Route {
   Route { sequences: @sequences + [@end().mutated(bead)], changes: @changes + [bead] }
@@ -27,21 +32,16 @@ pub spec fn keeps_shape(catalog: Catalog, route: Route, start: Sequence, shape: 
 
 // One of the routes gets to `goal` in no more than this many steps.
 pub spec fn reaches(routes: [Route], goal: Sequence, steps: Int) -> Bool {
-  any route in routes {
-    route.sequences[route.changes.size] == goal and route.changes.size <= steps
-  }
+  any route in routes { route.end() == goal and route.changes.size <= steps }
 }
 
-pub spec fn end_apart(routes: [Route]) -> Bool {
-  routes.all_distinct(route => route.sequences[route.changes.size])
-}
+pub spec fn end_apart(routes: [Route]) -> Bool { routes.all_distinct(route => route.end()) }
 
 // Wherever changing this bead of the route's end keeps the shape, the routes get there in one more
 // step, or sooner.
 spec fn has_tried(catalog: Catalog, shape: Int, routes: [Route], route: Route, bead: Int) -> Bool {
   every mutant: Sequence {
-    if differ_only_at(route.sequences[route.changes.size], mutant, bead)
-        and wins_alone(catalog, mutant, shape) {
+    if differ_only_at(route.end(), mutant, bead) and wins_alone(catalog, mutant, shape) {
       reaches(routes, mutant, route.changes.size + 1)
     }
   }
@@ -64,7 +64,7 @@ pub fn explore(catalog: Catalog, start: Sequence) -> Network? {
   claim if result is some(network) {
     every other: Route {
       if keeps_shape(catalog, other, start, network.shape) {
-        reaches(network.routes, other.sequences[other.changes.size], other.changes.size)
+        reaches(network.routes, other.end(), other.changes.size)
       }
     }
   }
@@ -101,7 +101,7 @@ pub fn explore(catalog: Catalog, start: Sequence) -> Network? {
 
   prove every other: Route {
     if keeps_shape(catalog, other, start, shape) {
-      reaches(routes, other.sequences[other.changes.size], other.changes.size)
+      reaches(routes, other.end(), other.changes.size)
     }
   } by {
     keeps_up(catalog, shape, routes, other, other.changes.size)
@@ -127,16 +127,11 @@ fn branch_out(catalog: Catalog, shape: Int, known: [Route], route: Route) -> Lis
   var branches = List<Route>()
   for bead in 0..catalog.length {
     // Each branch changes a different bead, so none ends where the next one will.
-    invariant every longer in branches {
-      longer.sequences[longer.changes.size].beads[bead..]
-        == route.sequences[route.changes.size].beads[bead..]
-    }
+    invariant every longer in branches { longer.end().beads[bead..] == route.end().beads[bead..] }
 
     longer = route.extended(bead)
     prove every mutant: Sequence {
-      if differ_only_at(route.sequences[route.changes.size], mutant, bead) {
-        mutant == longer.sequences[longer.changes.size]
-      }
+      if differ_only_at(route.end(), mutant, bead) { mutant == longer.end() }
     }
 
     is_known = known.any(other => other.end() == longer.end())
