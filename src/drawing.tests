@@ -1,4 +1,5 @@
 import ./folds { Catalog }
+import ./helpers { sequence_of }
 import ./model
 
 fn character_at(lines: [Text], row: Int, column: Int) -> Char? {
@@ -38,7 +39,7 @@ fn expected_link(letters: Str, bead: Int, beside: Int?, bond: Char, contact: Cha
 
 test "a picture shows each bead, bond and contact, and no others" {
   letters = each("H", "PH", "HPPH", "HHHHHHHH", "HPHHPPHH", "HHPHPHHPHPH")
-  sequence = Sequence.read(letters) else panic("a sequence")
+  sequence = sequence_of(letters)
   for fold in Catalog(sequence.length()).folds {
     expect_faithful(picture(fold, sequence), fold.name(), letters)
   }

@@ -1,6 +1,5 @@
+import ./helpers { sequence_of }
 import ./model
-
-fn sequence_of(letters: Str) -> Sequence { Sequence.read(letters) else panic("a sequence") }
 
 // Returns the journey as the model gives one.
 fn Journey.spelled(self) -> (Int, List<Text>) {

@@ -1,3 +1,4 @@
+import ./helpers { sequence_of }
 import ./model
 
 test "every change of every short sequence has the model's effect" {
@@ -5,7 +6,7 @@ test "every change of every short sequence has the model's effect" {
   catalog = Catalog(length)
   shapes = model.stable_shapes(length)
   for letters in model.sequences(length) {
-    scan = try_all(catalog, Sequence.read(letters) else panic("a sequence"))
+    scan = try_all(catalog, sequence_of(letters))
     expect scan.size == length
     for bead, mutation in scan {
       mutant = mutation.mutant.text()

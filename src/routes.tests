@@ -1,3 +1,4 @@
+import ./helpers { sequence_of }
 import ./model
 
 test "every short sequence has the model's routes" {
@@ -5,7 +6,7 @@ test "every short sequence has the model's routes" {
   catalog = Catalog(length)
   shapes = model.stable_shapes(length)
   for letters in model.sequences(length) {
-    found = explore(catalog, Sequence.read(letters) else panic("a sequence"))
+    found = explore(catalog, sequence_of(letters))
     expect (found is not none) == shapes.has(letters)
     network = found else continue
 

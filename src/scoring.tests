@@ -1,3 +1,4 @@
+import ./helpers { sequence_of }
 import ./model
 
 test "every short sequence has the model's best folds" {
@@ -5,7 +6,7 @@ test "every short sequence has the model's best folds" {
   catalog = Catalog(length)
   folds = model.distinct_folds(length)
   for letters in model.sequences(length) {
-    best = best_folds(catalog, Sequence.read(letters) else panic("a sequence"))
+    best = best_folds(catalog, sequence_of(letters))
     expected = model.best_folds(folds, letters)
     expect best.folds.map(at => model.class_of(catalog.folds[at].name())).sorted() == expected
     expect best.score == model.score(expected[0], letters)
