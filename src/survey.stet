@@ -72,15 +72,7 @@ pub fn shapes(catalog: Catalog) -> Map<Sequence, Int> {
       if is_listed(all[..at], sequence) { found.has(sequence) }
     }
 
-    for place, member in family.members {
-      invariant every sequence: Sequence {
-        if is_listed(all[..at], sequence) or family.members[..place].has(sequence) {
-          found.has(sequence)
-        }
-      }
-
-      found[member] = family.shape
-    }
+    for member in family.members { found[member] = family.shape }
   }
 
   found

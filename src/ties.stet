@@ -101,6 +101,8 @@ pub fn TieFinder.has_tie(self, sequence: Sequence) -> Bool {
   }
 
   proof no_word_beats_the_sets(@sets, @words, sticky, best_score)
+
+  // Counting by sets gives the same as counting the folds one by one.
   prove best_count == words_scoring(@words, sticky, best_score)
   prove if best_count >= 1 { (best_count == 1) == is_stable(@catalog, sequence) } by {
     one_best_word_is_stability(@catalog, sequence, @words, sticky, best_score)

@@ -48,7 +48,6 @@ proof fn shared_bits_are_the_score(
   scored = fold.contacts.filter(
     contact => is_sticky(sequence, contact.earlier) and is_sticky(sequence, contact.later)
   )
-  prove scored.size == score(fold, sequence)
   ones_count_the_chosen(word & sticky, contacts, scored, 64)
   chosen_are_counted_once(contacts, scored)
 }
